@@ -1,0 +1,138 @@
+// Which parts reach the stream, given the state that each one is in.
+import ./wiring { PartId, Wire, Wiring, stream }
+
+// Identifies one start of a track on a player. Playing the same title again gives a new one.
+pub type TrackId = Size
+
+// What the logs last said about a part. Lists of states are indexed by PartId.
+pub type State =
+  | unlogged
+  // A player
+  | playing(TrackId)
+  | paused(TrackId)
+  | stopped
+  // A mic
+  | on
+  | off
+  // A fader
+  | open
+  | closed
+  // A switch
+  | selecting(PartId)
+
+// Whether the part at the end of this wire lets its sound through.
+pub fn is_open(station: Wiring, states: [State], wire: Wire) -> Bool {
+  match station.parts[wire.target].kind {
+    :fader => states[wire.target] is :open
+    :switch => states[wire.target] is :selecting(input) and input == wire.source
+    :mixer | :stream => true
+    :player | :mic => false
+  }
+}
+
+// The spec's "open path": a chain of the station's wires from `start` to the stream, on which every
+// fader is open and every switch is set to the part before it.
+pub spec fn is_open_path(station: Wiring, states: [State], start: Int, path: [Wire]) -> Bool {
+  wire = path.first() else return start == stream
+  part = station.parts.get(wire.target) else return false
+  state = states.get(wire.target) else return false
+  station.wires.has(wire)
+    and wire.source == start
+    and (part.kind is :mixer | :stream
+      or (part.kind is :fader and state is :open)
+      or (part.kind is :switch and state == :selecting(wire.source)))
+    and is_open_path(station, states, wire.target, path[1..])
+}
+
+pub spec data Path { wires: List<Wire> }
+
+pub spec fn has_open_path(station: Wiring, states: [State], start: Int) -> Bool {
+  any path: Path { is_open_path(station, states, start, path.wires) }
+}
+
+// Returns a flag for each part, which says whether its sound would reach the stream.
+pub fn connected(station: Wiring, states: [State]) -> List<Bool> {
+  require states.size == station.parts.size
+  claim result.size == station.parts.size
+  claim every part in 0..result.size { result[part] == has_open_path(station, states, part) }
+
+  var is_connected = List.filled(station.parts.size, false)
+  is_connected[stream] = true
+  proof found_path(station, states, stream, Path { wires: [] })
+
+  // Work back from the stream until a pass over the wires finds nothing new.
+  loop {
+    invariant are_all_connected(station, states, is_connected)
+
+    var has_grown = false
+    for at, wire in reverse station.wires {
+      invariant are_all_connected(station, states, is_connected)
+      invariant has_grown or none_missed(station, states, is_connected, station.wires[at..])
+
+      if is_connected[wire.target]
+          and not is_connected[wire.source]
+          and is_open(station, states, wire) {
+        proof one_wire_longer(station, states, wire)
+        is_connected[wire.source] = true
+        has_grown = true
+      }
+    }
+
+    if not has_grown { break }
+  }
+
+  prove every part in 0..is_connected.size {
+    if has_open_path(station, states, part) { is_connected[part] }
+  } by {
+    prove every path: Path {
+      if is_open_path(station, states, part, path.wires) { is_connected[part] }
+    } by {
+      path_was_found(station, states, is_connected, part, path.wires)
+    }
+  }
+
+  is_connected
+}
+
+spec fn are_all_connected(station: Wiring, states: [State], flags: [Bool]) -> Bool {
+  flags.size == station.parts.size and flags[stream] and every part in 0..flags.size {
+    if flags[part] { has_open_path(station, states, part) }
+  }
+}
+
+spec fn none_missed(station: Wiring, states: [State], flags: [Bool], wires: [Wire]) -> Bool {
+  every wire in wires {
+    if flags[wire.target] and is_open(station, states, wire) { flags[wire.source] }
+  }
+}
+
+proof fn found_path(station: Wiring, states: [State], start: Int, path: Path) {
+  require is_open_path(station, states, start, path.wires)
+  claim has_open_path(station, states, start)
+}
+
+proof fn one_wire_longer(station: Wiring, states: [State], wire: Wire) {
+  require states.size == station.parts.size, station.wires.has(wire)
+  require is_open(station, states, wire), has_open_path(station, states, wire.target)
+  claim has_open_path(station, states, wire.source)
+
+  prove every path: Path {
+    if is_open_path(station, states, wire.target, path.wires) {
+      has_open_path(station, states, wire.source)
+    }
+  } by {
+    prove ([wire] + path.wires)[1..] == path.wires
+    found_path(station, states, wire.source, Path { wires: [wire] + path.wires })
+  }
+}
+
+proof fn path_was_found(station: Wiring, states: [State], flags: [Bool], start: Int, path: [Wire]) {
+  require states.size == station.parts.size, flags.size == station.parts.size, flags[stream]
+  require none_missed(station, states, flags, station.wires)
+  require is_open_path(station, states, start, path)
+  claim 0 <= start < flags.size and flags[start]
+
+  if path.first() is some(wire) {
+    path_was_found(station, states, flags, wire.target, path[1..])
+  }
+}
