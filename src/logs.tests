@@ -1,0 +1,74 @@
+import ./lines { Mistake }
+
+const one_studio = """
+  player cd -> fader
+  mic host -> desk
+  fader fader -> desk
+  mixer desk -> studio
+  switch studio -> stream
+  """
+
+fn events_in(text: Str, log: Size = 0) -> List<Event> { parse(wiring.parse(one_studio), text, log) }
+
+fn action_of(text: Str) -> Action { events_in("2027-01-07T20:00:00Z {text}")[0].action }
+
+test "each kind of part has its own actions" {
+  expect action_of("cd play  Björk - Army of Me #2 ") == :play("Björk - Army of Me #2")
+  expect action_of("cd\tpause") == :pause
+  expect action_of("cd resume") == :resume
+  expect action_of("cd stop") == :set(:stopped)
+  expect action_of("host on") == :set(:on)
+  expect action_of("host off") == :set(:off)
+  expect action_of("studio select desk") == :set(:selecting(4))
+}
+
+test "a fader is closed only at level 0" {
+  expect action_of("fader level {each("0", "0.00")}") == :set(:closed)
+  expect action_of("fader level {each("0.1", "1", "100")}") == :set(:open)
+}
+
+test "a level has to be in range" {
+  expect action_of(
+    "fader level {each("", "-1", "100.5", "nan", "inf", "80%", "1 2")}"
+  ) fails Mistake { line: 1, message: "a level must be a number from 0 to 100" }
+}
+
+fn mistake_in(text: Str) -> Text {
+  _ = action_of(text) catch Mistake(mistake) { return mistake.message }
+  "no mistake"
+}
+
+test "an action has to suit its part" {
+  expect mistake_in("") == "expected a part's name after the time"
+  expect mistake_in("tape stop") == `the wiring has no part called "tape"`
+  expect mistake_in("cd {each("", "play", "on", "stop now")}")
+    == "expected play TITLE, pause, resume or stop for a player"
+  expect mistake_in("host level 5") == "expected on or off for a mic"
+  expect mistake_in("fader off") == "expected level NUMBER for a fader"
+  expect mistake_in("studio select") == "expected select NAME for a switch"
+  expect mistake_in("studio select cd") == "cd isn't wired into studio"
+  expect mistake_in("desk on") == "only players, mics, faders and switches have events"
+}
+
+test "a time needs a real date and an offset" {
+  time_text = each("20:00:00", "2027-01-07T20:00:00", "2027-02-30T20:00:00Z")
+  expect events_in("# note\n{time_text} cd stop") fails Mistake { line: 2, .. }
+}
+
+fn merged_origins(texts: [Str]) -> List<(Int, Int)> {
+  var logs = List<List<Event>>()
+  for log, text in texts { logs.push(events_in(text, log)) }
+  merge(logs).map(event => (Int(event.origin.log), event.origin.line))
+}
+
+test "logs are merged by time, whatever their order and their offsets" {
+  players = "2027-01-07T21:00:03+01:00 cd stop\n2027-01-07T21:00:01+01:00 cd play A"
+  faders = "2027-01-07T20:00:01.5Z fader level 9"
+  expect merged_origins([players, "", faders]) == [(0, 2), (2, 1), (0, 1)]
+}
+
+test "at the same instant, the log that began earlier goes first" {
+  monday = "2027-01-04T23:57:00Z cd play A\n2027-01-05T00:00:00Z cd stop"
+  tuesday = "2027-01-05T00:00:00Z cd play B\n2027-01-05T00:00:00Z cd pause"
+  expect merged_origins([tuesday, monday]) == [(1, 1), (1, 2), (0, 1), (0, 2)]
+}
