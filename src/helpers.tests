@@ -1,0 +1,37 @@
+// A small station, and a short way to write its logs.
+import time
+import ./logs
+import ./replay { Broadcast }
+import ./wiring { Wiring }
+
+pub fn test_station() -> Wiring {
+  wiring.parse("""
+    player cd -> cd-fader, phones
+    player deck -> deck-fader, phones
+    mic host -> host-fader
+    mic guest -> desk
+    fader cd-fader -> desk
+    fader deck-fader -> desk
+    fader host-fader -> desk
+    mixer phones
+    mixer desk -> studio
+    player robot -> studio
+    switch studio -> stream
+    """)
+}
+
+pub fn second(count: Int) -> Moment { Moment.epoch() + count * 1s }
+
+// Replays events such as "12 cd play A", which begin with a number of seconds. The switch is set
+// to the desk at second 0.
+pub fn broadcast_of(events: [Str]) -> Broadcast {
+  var log = "{second(0)} studio select desk\n"
+  for event in events {
+    (digits, some(rest)) = event.cut(' ') else panic("an event has a time and an action")
+    count = digits.to_int() else panic("an event begins with a number")
+    log.add("{time.format(second(count))} {rest}\n")
+  }
+
+  station = test_station()
+  replay.run(station, logs.merge([logs.parse(station, log, 0)]))
+}

@@ -1,0 +1,31 @@
+// What listeners hear at one moment.
+import ./routing { State, TrackId, has_open_path }
+import ./wiring { PartId, Wiring }
+
+pub data Sound { tracks: List<TrackId> = [], mics: List<PartId> = [] }
+
+pub fn of(station: Wiring, states: [State]) -> Sound {
+  require states.size == station.parts.size
+
+  // A source is heard if, and only if, it is running and has an open path to the stream.
+  claim every track: TrackId {
+    result.tracks.has(track) == any part in 0..states.size {
+      states[part] == :playing(track) and has_open_path(station, states, part)
+    }
+  }
+
+  claim every part: PartId {
+    result.mics.has(part)
+      == (part < states.size and states[part] is :on and has_open_path(station, states, part))
+  }
+
+  is_connected = routing.connected(station, states)
+  var tracks = List<TrackId>(), mics = List<PartId>()
+  for part, state in states {
+    if not is_connected[part] { continue }
+    if state is :playing(track) { tracks.push(track) }
+    if state is :on { mics.push(part) }
+  }
+
+  Sound { tracks, mics }
+}
