@@ -1,0 +1,75 @@
+// These tests run the real main on a simulated machine.
+import server/scenarios { CommandResult, run_command, write_file }
+
+const station_file = """
+  player cd -> cd-fader
+  fader cd-fader -> stream
+  """
+
+const player_log = """
+  2027-01-07T20:00:00+01:00 cd play Nina Simone - Sinnerman
+  2027-01-07T20:10:20+01:00 cd stop
+  """
+
+const fader_log = """
+  2027-01-07T19:00:00Z cd-fader level 80
+  2027-01-07T19:05:00Z cd-fader level 0
+  2027-01-07T19:05:02Z cd-fader level 80
+  """
+
+fn with_tool(scene: fn()) {
+  files: [(Str, [u8])] = [("station", station_file), ("players", player_log), ("faders", fader_log)]
+  scenarios.run(main, autostart: false, files: files, scene)
+}
+
+test "it combines the logs into a playlist" with scenarios {
+  with_tool(() => {
+    expect run_command("station players faders") == CommandResult {
+      stdout: """
+        As aired from 2027-01-07 20:00:00 to 2027-01-07 20:10:20 (UTC+01:00)
+
+        START                END       LENGTH  WHAT   DETAILS
+        2027-01-07 20:00:00  20:10:20   10:18  music  Nina Simone - Sinnerman [cd], not counting 0:02 of dips
+
+        """,
+    }
+  })
+}
+
+test "--dip sets the longest gap in a play" with scenarios {
+  with_tool(() => {
+    expect run_command("station players faders --dip 2s").stdout.count("  music  ") == 1
+    expect run_command("station players faders --dip 1999ms").stdout.count("  music  ") == 2
+    expect run_command("station players faders --dip=-1s").exit_code == 2
+  })
+}
+
+test "it warns of a track that never ends, and a title can't control the terminal" with scenarios {
+  with_tool(() => {
+    write_file("players", "2027-01-07T19:00:00Z cd play A\u{1b}[2J")
+    output = run_command("station players faders").stdout
+    expect output.contains("\nStill on air when the logs end: A\u{fffd}[2J [cd]\n")
+    expect not output.contains("\u{1b}")
+  })
+}
+
+fn refusal(exit_code: u8, message: Str) -> CommandResult {
+  CommandResult { exit_code, stderr: "aired: {message}\n" }
+}
+
+test "a mistake names its file and line, and no playlist is printed" with scenarios {
+  with_tool(() => {
+    write_file("typo", "# A comment\n2027-01-07T19:00:00Z dc stop")
+    write_file("resume", "\n\n2027-01-07T18:00:00Z cd resume")
+    write_file("empty", "")
+    expect run_command("players faders")
+      == refusal(1, "players: line 1: a line must begin with player, mic, fader, mixer or switch")
+    expect run_command("station players typo")
+      == refusal(1, `typo: line 2: the wiring has no part called "dc"`)
+    expect run_command("station players resume")
+      == refusal(1, "resume: line 3: this player has no track to resume")
+    expect run_command("station empty") == refusal(1, "the logs have no events")
+    expect run_command("station players lost") == refusal(2, "lost: no such file or folder")
+    expect run_command("station").exit_code == 2
+  })
+}

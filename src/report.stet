@@ -1,0 +1,72 @@
+// Writes the as-aired playlist.
+import time
+import unicode
+import ./notation { Notation }
+import ./plays { DipLimit, Play }
+import ./replay { Broadcast }
+import ./routing { TrackId }
+import ./timeline { Span }
+import ./wiring { PartId, Wiring }
+
+type Report { station: read Wiring, broadcast: read Broadcast, notation: Notation }
+
+type Row { span: Span, length: Duration, what: Text, details: Text }
+
+fn Report.part_name(self, part: PartId) -> Text { @station.parts[part].name }
+
+fn Report.track_name(self, id: TrackId) -> Text {
+  track = @broadcast.tracks[id]
+  "{track.title} [{@part_name(track.player)}]"
+}
+
+fn Report.play_row(self, play: Play) -> Row {
+  var details = @track_name(play.track)
+  dips = play.span.length() - play.audible
+  if dips > 0s {
+    details.add(", not counting {@notation.length(dips)} of dips")
+  }
+
+  Row { span: play.span, length: play.audible, what: "music", details }
+}
+
+fn Report.heading(self) -> Text {
+  start = @notation.date_and_time(@broadcast.timeline.start)
+  end = @notation.date_and_time(@broadcast.timeline.end)
+  "As aired from {start} to {end} ({@notation.zone_name()})\n"
+}
+
+fn Report.playlist(self, aired: [Play]) -> Text {
+  rows = aired.map(play => @play_row(play))
+
+  var cells: List<List<Text>> = [["START", "END", "LENGTH", "WHAT", "DETAILS"]]
+  for row in take rows {
+    cells.push([
+      @notation.date_and_time(row.span.start),
+      @notation.time_of_day(row.span.end),
+      @notation.length(row.length),
+      row.what,
+      row.details,
+    ])
+  }
+
+  unicode.format_table(cells, [:left, :left, :right])
+}
+
+// Warns of sources whose time may be cut short, because the logs don't say when they ended.
+fn Report.still_on_air(self) -> Text {
+  names = @broadcast.last_sound.tracks.map(track => @track_name(track))
+    + @broadcast.last_sound.mics.map(mic => @part_name(mic))
+  unicode.format_table(names.map(name => ["Still on air when the logs end: {name}"]), [])
+}
+
+pub fn write(
+  station: Wiring,
+  broadcast: Broadcast,
+  longest_dip: DipLimit,
+  offset: time.Offset,
+) -> Text {
+  report = Report { station, broadcast, notation: Notation(broadcast.timeline, offset) }
+  aired = plays.find(broadcast.timeline, longest_dip)
+  sections: List<Text> = [report.heading(), report.playlist(aired), report.still_on_air()]
+  sections.filter(section => not section.is_empty()).join("\n")
+}
