@@ -4,6 +4,7 @@ import server/scenarios { CommandResult, run_command, write_file }
 const station_file = """
   player cd -> cd-fader
   fader cd-fader -> stream
+  mic host -> stream
   """
 
 const player_log = """
@@ -13,8 +14,12 @@ const player_log = """
 
 const fader_log = """
   2027-01-07T19:00:00Z cd-fader level 80
+  2027-01-07T19:00:00Z host on
+  2027-01-07T19:00:12Z host off
   2027-01-07T19:05:00Z cd-fader level 0
   2027-01-07T19:05:02Z cd-fader level 80
+  2027-01-07T19:10:20Z host on
+  2027-01-07T19:11:00Z host off
   """
 
 fn with_tool(scene: fn()) {
@@ -26,10 +31,12 @@ test "it combines the logs into a playlist" with scenarios {
   with_tool(() => {
     expect run_command("station players faders") == CommandResult {
       stdout: """
-        As aired from 2027-01-07 20:00:00 to 2027-01-07 20:10:20 (UTC+01:00)
+        As aired from 2027-01-07 20:00:00 to 2027-01-07 20:11:00 (UTC+01:00)
 
-        START                END       LENGTH  WHAT   DETAILS
-        2027-01-07 20:00:00  20:10:20   10:18  music  Nina Simone - Sinnerman [cd], not counting 0:02 of dips
+        START                END       LENGTH  WHAT       DETAILS
+        2027-01-07 20:00:00  20:10:20   10:18  music      Nina Simone - Sinnerman [cd], not counting 0:02 of dips
+        2027-01-07 20:00:00  20:00:12    0:12  talk-over  host over Nina Simone - Sinnerman [cd]
+        2027-01-07 20:10:20  20:11:00    0:40  talk       host
 
         """,
     }

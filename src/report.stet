@@ -5,6 +5,7 @@ import ./notation { Notation }
 import ./plays { DipLimit, Play }
 import ./replay { Broadcast }
 import ./routing { TrackId }
+import ./talk { Talk }
 import ./timeline { Span }
 import ./wiring { PartId, Wiring }
 
@@ -29,6 +30,16 @@ fn Report.play_row(self, play: Play) -> Row {
   Row { span: play.span, length: play.audible, what: "music", details }
 }
 
+fn Report.talk_row(self, spoken: Talk) -> Row {
+  var details = spoken.mics.map(mic => @part_name(mic)).join(", ")
+  if not spoken.over.is_empty() {
+    details.add(" over {spoken.over.map(track => @track_name(track)).join(", ")}")
+  }
+
+  what = if spoken.over.is_empty() { "talk" } else { "talk-over" }
+  Row { span: spoken.span, length: spoken.span.length(), what, details }
+}
+
 fn Report.heading(self) -> Text {
   start = @notation.date_and_time(@broadcast.timeline.start)
   end = @notation.date_and_time(@broadcast.timeline.end)
@@ -36,7 +47,9 @@ fn Report.heading(self) -> Text {
 }
 
 fn Report.playlist(self, aired: [Play]) -> Text {
-  rows = aired.map(play => @play_row(play))
+  var rows = aired.map(play => @play_row(play))
+  rows += talk.find(@broadcast.timeline).map(spoken => @talk_row(spoken))
+  rows.sort_by(row => row.span.start)
 
   var cells: List<List<Text>> = [["START", "END", "LENGTH", "WHAT", "DETAILS"]]
   for row in take rows {
