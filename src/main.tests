@@ -38,6 +38,13 @@ test "it combines the logs into a playlist" with scenarios {
         2027-01-07 20:00:00  20:00:12    0:12  talk-over  host over Nina Simone - Sinnerman [cd]
         2027-01-07 20:10:20  20:11:00    0:40  talk       host
 
+        Music (1 play)             10:18
+          with tracks overlapping   0:00
+          with talk over it         0:12
+        Talk without music          0:40
+        Total airtime              10:58
+        Silence                     0:02
+
         """,
     }
   })

@@ -1,6 +1,7 @@
 // Writes the as-aired playlist.
 import time
 import unicode
+import ./airtime
 import ./notation { Notation }
 import ./plays { DipLimit, Play }
 import ./replay { Broadcast }
@@ -65,6 +66,23 @@ fn Report.playlist(self, aired: [Play]) -> Text {
   unicode.format_table(cells, [:left, :left, :right])
 }
 
+fn Report.totals(self, aired: [Play]) -> Text {
+  total = airtime.total(@broadcast.timeline)
+  rows: List<(Text, Duration)> = [
+    ("Music ({aired.size.with_noun("play", "plays")})", total.music),
+    ("  with tracks overlapping", total.overlap),
+    ("  with talk over it", total.talk_over),
+    ("Talk without music", total.talk),
+    ("Total airtime", total.music + total.talk),
+    ("Silence", total.silence),
+  ]
+
+  unicode.format_table(rows.map(((label, length)) => [label, @notation.length(length)]), [
+    :left,
+    :right,
+  ])
+}
+
 // Warns of sources whose time may be cut short, because the logs don't say when they ended.
 fn Report.still_on_air(self) -> Text {
   names = @broadcast.last_sound.tracks.map(track => @track_name(track))
@@ -80,6 +98,11 @@ pub fn write(
 ) -> Text {
   report = Report { station, broadcast, notation: Notation(broadcast.timeline, offset) }
   aired = plays.find(broadcast.timeline, longest_dip)
-  sections: List<Text> = [report.heading(), report.playlist(aired), report.still_on_air()]
+  sections: List<Text> = [
+    report.heading(),
+    report.playlist(aired),
+    report.totals(aired),
+    report.still_on_air(),
+  ]
   sections.filter(section => not section.is_empty()).join("\n")
 }

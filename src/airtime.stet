@@ -1,0 +1,53 @@
+// Totals for the whole broadcast.
+import ./timeline { Stretch, Timeline }
+
+pub data Airtime {
+  music: Duration = 0s,
+  overlap: Duration = 0s,    // The part of `music` with more than one track.
+  talk_over: Duration = 0s,  // The part of `music` with a mic.
+  talk: Duration = 0s,       // A mic with no music.
+  silence: Duration = 0s,
+}
+
+pub spec fn music_micros(stretches: [Stretch]) -> Int {
+  stretches.sum(stretch => if stretch.sound.tracks.size > 0 {
+    stretch.span.length().micros()
+  } else {
+    0
+  })
+}
+
+pub fn total(timeline: Timeline) -> Airtime {
+  // Music counts once, however many tracks are on air.
+  claim result.music.micros() == music_micros(timeline.stretches)
+
+  // No second is lost or counted twice.
+  claim result.music.micros() + result.talk.micros() + result.silence.micros()
+    == timeline.end.micros() - timeline.start.micros()
+
+  var airtime = Airtime {}
+  for at, stretch in timeline.stretches {
+    invariant airtime.music.micros() == music_micros(timeline.stretches[..at])
+    invariant airtime.music >= 0s and airtime.talk >= 0s and airtime.silence >= 0s
+    invariant airtime.music.micros() + airtime.talk.micros() + airtime.silence.micros()
+      == if at == 0 {
+        0
+      } else {
+        timeline.stretches[at - 1].span.end.micros() - timeline.start.micros()
+      }
+
+    length = stretch.span.length()
+    has_talk = not stretch.sound.mics.is_empty()
+    if not stretch.sound.tracks.is_empty() {
+      airtime.music += length
+      if stretch.sound.tracks.size > 1 { airtime.overlap += length }
+      if has_talk { airtime.talk_over += length }
+    } else if has_talk {
+      airtime.talk += length
+    } else {
+      airtime.silence += length
+    }
+  }
+
+  airtime
+}
