@@ -36,6 +36,7 @@ test "it combines the logs into a playlist" with scenarios {
         START                END       LENGTH  WHAT       DETAILS
         2027-01-07 20:00:00  20:10:20   10:18  music      Nina Simone - Sinnerman [cd], not counting 0:02 of dips
         2027-01-07 20:00:00  20:00:12    0:12  talk-over  host over Nina Simone - Sinnerman [cd]
+        2027-01-07 20:05:00  20:05:02    0:02  silence    fader cd-fader closed, cutting off Nina Simone - Sinnerman [cd]
         2027-01-07 20:10:20  20:11:00    0:40  talk       host
 
         Music (1 play)             10:18
@@ -64,6 +65,16 @@ test "it warns of a track that never ends, and a title can't control the termina
     output = run_command("station players faders").stdout
     expect output.contains("\nStill on air when the logs end: A\u{fffd}[2J [cd]\n")
     expect not output.contains("\u{1b}")
+  })
+}
+
+test "a silence can be the wiring's fault" with scenarios {
+  with_tool(() => {
+    write_file("station", "player cd")
+    output = run_command("station players").stdout
+    expect output.contains(
+      "10:20  silence  Nina Simone - Sinnerman [cd] isn't wired to the stream\n"
+    )
   })
 }
 

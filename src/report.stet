@@ -2,12 +2,13 @@
 import time
 import unicode
 import ./airtime
+import ./blame { Blocker, CutOff }
 import ./notation { Notation }
 import ./plays { DipLimit, Play }
 import ./replay { Broadcast }
 import ./routing { TrackId }
 import ./talk { Talk }
-import ./timeline { Span }
+import ./timeline { Span, Stretch }
 import ./wiring { PartId, Wiring }
 
 type Report { station: read Wiring, broadcast: read Broadcast, notation: Notation }
@@ -41,6 +42,44 @@ fn Report.talk_row(self, spoken: Talk) -> Row {
   Row { span: spoken.span, length: spoken.span.length(), what, details }
 }
 
+fn Report.describe_blocker(self, blocker: Blocker) -> Text {
+  part = @station.parts[blocker.part]
+  setting = match blocker.state {
+    :closed => "closed"
+    :selecting(input) => "set to {@part_name(input)}"
+    :unlogged => "not logged yet"
+    else => panic("only a closed fader or a switch can be in the way")
+  }
+
+  "{part.kind.name} {part.name} {setting}"
+}
+
+fn Report.describe_cut_off(self, cut_off: CutOff) -> Text {
+  source = if cut_off.state is :playing(track) {
+    @track_name(track)
+  } else {
+    "mic {@part_name(cut_off.source)}"
+  }
+
+  if cut_off.blockers.is_empty() { return "{source} isn't wired to the stream" }
+  "{cut_off.blockers.map(blocker => @describe_blocker(blocker)).join(" and ")}, cutting off {source}"
+}
+
+fn Report.silence_row(self, silence: Stretch) -> Row {
+  var reasons = List<Text>()
+  if not silence.sound.cut_off.any(cut_off => cut_off.state is :playing(_)) {
+    reasons.push("no track playing")
+  }
+
+  for cut_off in silence.sound.cut_off { reasons.push(@describe_cut_off(cut_off)) }
+  Row {
+    span: silence.span,
+    length: silence.span.length(),
+    what: "silence",
+    details: reasons.join("; "),
+  }
+}
+
 fn Report.heading(self) -> Text {
   start = @notation.date_and_time(@broadcast.timeline.start)
   end = @notation.date_and_time(@broadcast.timeline.end)
@@ -50,6 +89,10 @@ fn Report.heading(self) -> Text {
 fn Report.playlist(self, aired: [Play]) -> Text {
   var rows = aired.map(play => @play_row(play))
   rows += talk.find(@broadcast.timeline).map(spoken => @talk_row(spoken))
+  for stretch in @broadcast.timeline.stretches {
+    if stretch.sound.is_silent() { rows.push(@silence_row(stretch)) }
+  }
+
   rows.sort_by(row => row.span.start)
 
   var cells: List<List<Text>> = [["START", "END", "LENGTH", "WHAT", "DETAILS"]]

@@ -1,8 +1,15 @@
 // What listeners hear at one moment.
+import ./blame { CutOff }
 import ./routing { State, TrackId, has_open_path }
 import ./wiring { PartId, Wiring }
 
-pub data Sound { tracks: List<TrackId> = [], mics: List<PartId> = [] }
+pub data Sound {
+  tracks: List<TrackId> = [],
+  mics: List<PartId> = [],
+  cut_off: List<CutOff> = [],  // Only filled in for a silence.
+}
+
+pub fn Sound.is_silent(self) -> Bool { @tracks.is_empty() and @mics.is_empty() }
 
 pub fn of(station: Wiring, states: [State]) -> Sound {
   require states.size == station.parts.size
@@ -27,5 +34,6 @@ pub fn of(station: Wiring, states: [State]) -> Sound {
     if state is :on { mics.push(part) }
   }
 
-  Sound { tracks, mics }
+  heard = Sound { tracks, mics }
+  if heard.is_silent() { Sound { cut_off: blame.cut_off_sources(station, states) } } else { heard }
 }
