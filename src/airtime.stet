@@ -17,9 +17,20 @@ pub spec fn music_micros(stretches: [Stretch]) -> Int {
   })
 }
 
+pub spec fn silent_micros(stretches: [Stretch]) -> Int {
+  stretches.sum(stretch => if stretch.sound.tracks.size + stretch.sound.mics.size == 0 {
+    stretch.span.length().micros()
+  } else {
+    0
+  })
+}
+
 pub fn total(timeline: Timeline) -> Airtime {
   // Music counts once, however many tracks are on air.
   claim result.music.micros() == music_micros(timeline.stretches)
+
+  // Silence is the time with no track and no mic.
+  claim result.silence.micros() == silent_micros(timeline.stretches)
 
   // No second is lost or counted twice.
   claim result.music.micros() + result.talk.micros() + result.silence.micros()
@@ -28,6 +39,7 @@ pub fn total(timeline: Timeline) -> Airtime {
   var airtime = Airtime {}
   for at, stretch in timeline.stretches {
     invariant airtime.music.micros() == music_micros(timeline.stretches[..at])
+    invariant airtime.silence.micros() == silent_micros(timeline.stretches[..at])
     invariant airtime.music >= 0s and airtime.talk >= 0s and airtime.silence >= 0s
     invariant airtime.music.micros() + airtime.talk.micros() + airtime.silence.micros()
       == if at == 0 {
