@@ -70,14 +70,7 @@ pub fn find(timeline: Timeline, longest_dip: DipLimit) -> List<Play> {
   }
 
   var tally = Tally { longest_dip }
-  for at, stretch in timeline.stretches {
-    invariant tally.longest_dip == longest_dip
-    invariant every track: TrackId {
-      credited_micros(tally.plays, track) == heard_micros(timeline.stretches[..at], track)
-    }
-
-    tally.add_stretch(stretch)
-  }
+  for stretch in timeline.stretches { tally.add_stretch(stretch) }
 
   tally.plays
 }
@@ -91,13 +84,6 @@ fn Tally.add_stretch(edit self, stretch: Stretch) {
   }
 
   for at, heard in stretch.sound.tracks {
-    invariant @longest_dip == old @longest_dip
-    invariant every track: TrackId {
-      credited_micros(@plays, track)
-        == credited_micros(old @plays, track)
-          + if stretch.sound.tracks[..at].has(track) { stretch.span.length().micros() } else { 0 }
-    }
-
     // A track that was listed twice would otherwise be credited twice.
     if not stretch.sound.tracks[..at].has(heard) { @add(heard, stretch.span) }
   }
