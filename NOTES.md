@@ -17,3 +17,22 @@
 5. Every silence is listed, and names the closed faders or switches behind it. An open one is never
    blamed.
 6. A line that can't be understood stops the report. It is never skipped.
+
+## Other rules
+- A gap is a dip whatever caused it: a fader, a switch or a pause.
+- Every `play` event is a new play, even of the same title. A track that is never heard isn't listed.
+- Events at the same instant take effect together. If several are about one part, they apply in the
+  order of their lines, and of two logs, the one that began earlier goes first. If the logs began
+  together too, the command line's order decides.
+- `pause` or `stop` on an idle player does nothing. `resume` on a player with no paused or playing
+  track is a mistake, since the report couldn't say what was played.
+- Logs with no events at all are a mistake.
+- Every silence is listed, however short, and gets another line whenever its cause changes.
+- A silence names each running source and what blocks it. If the source has several routes, only
+  those with the fewest closed faders and switches are blamed.
+- A fader or a switch that has had no event is blamed as "not logged yet".
+- A mic that is on air counts as talk, since logs can't show whether anyone spoke.
+- A talk-over lasts through a change of track, and ends when the mics change or the music stops.
+- What is on air at the last event counts up to that event, and is named below the totals.
+- All times are shown at the offset of the earliest event, even after the clocks change.
+- Times are read to the microsecond. Fractions of a second are shown only if the report needs them.
