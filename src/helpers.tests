@@ -1,5 +1,4 @@
 // A small station, and a short way to write its logs.
-import time
 import ./logs
 import ./replay { Broadcast }
 import ./wiring { Wiring }
@@ -22,14 +21,16 @@ pub fn test_station() -> Wiring {
 
 pub fn second(count: Int) -> Moment { Moment.epoch() + count * 1s }
 
-// Replays events such as "12 cd play A", which begin with a number of seconds. The switch is set
+// Replays events such as "12.5 cd play A", which begin with a number of seconds. The switch is set
 // to the desk at second 0.
 pub fn broadcast_of(events: [Str]) -> Broadcast {
   var log = "{second(0)} studio select desk\n"
   for event in events {
     (digits, some(rest)) = event.cut(' ') else panic("an event has a time and an action")
-    count = digits.to_int() else panic("an event begins with a number")
-    log.add("{time.format(second(count))} {rest}\n")
+    (whole, fraction) = digits.cut('.')
+    micros = "{whole}{(fraction else "").pad_end(6, '0')}".to_int()
+      else panic("an event begins with a number")
+    log.add("{second(0) + micros * 1us} {rest}\n")
   }
 
   station = test_station()

@@ -72,3 +72,20 @@ test "at the same instant, the log that began earlier goes first" {
   tuesday = "2027-01-05T00:00:00Z cd play B\n2027-01-05T00:00:00Z cd pause"
   expect merged_origins([tuesday, monday]) == [(1, 1), (1, 2), (0, 1), (0, 2)]
 }
+
+test "events within one second are put in order too" {
+  (early, late) = each((".250", ".750"), (".000001", ".000002"))
+  log = "2027-01-07T20:00:00{late}Z cd stop\n2027-01-07T20:00:00{early}Z cd play A"
+  expect merged_origins([log]) == [(0, 2), (0, 1)]
+}
+
+test "a log begins at its earliest event, which needn't be its first line" {
+  monday = "2027-01-05T00:00:00Z cd stop\n2027-01-04T23:57:00.100Z cd play A"
+  tuesday = "2027-01-04T23:57:00.200Z host on\n2027-01-05T00:00:00Z cd play B"
+  expect merged_origins([tuesday, monday]) == [(1, 2), (0, 1), (1, 1), (0, 2)]
+}
+
+test "logs that began together go in the order that they were given" {
+  expect merged_origins(["2027-01-07T21:00:00+01:00 cd stop", "2027-01-07T20:00:00Z cd play A"])
+    == [(0, 1), (1, 1)]
+}

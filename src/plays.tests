@@ -23,6 +23,19 @@ test "a gap that is longer than a dip starts a second play" {
   expect plays_in(events, 6s) == ["A 0-60 54s"]
 }
 
+test "a gap is compared with the limit to the microsecond" {
+  (back, longest_dip, count) = each(
+    ("15", 5s, 1),
+    ("15.000001", 5s, 2),
+    ("15.9", 5s, 2),
+    ("11.5", 1.5s, 1),
+    ("11.501", 1.5s, 2),
+    ("10.000001", 0s, 2),
+  )
+  events = ["0 cd play A", "10 cd-fader level 0", "{back} cd-fader level 70", "60 cd stop"]
+  expect plays_in(events, longest_dip).size == count
+}
+
 test "dips are judged one at a time" {
   expect plays_in([
     "0 cd play A", "10 cd pause", "14 cd resume", "15 cd pause", "19 cd resume", "30 cd stop",

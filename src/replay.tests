@@ -1,4 +1,4 @@
-import ./helpers { broadcast_of, test_station }
+import ./helpers { broadcast_of, second, test_station }
 
 // Describes each stretch in which something was heard.
 fn heard(events: [Str]) -> List<Text> {
@@ -49,6 +49,14 @@ test "a mic has to be on as well as faded up" {
 
 test "events at one instant take effect together" {
   expect heard(["0 cd play A", "5 cd-fader level 80", "5 cd stop", "9 cd stop"]).is_empty()
+}
+
+test "the shortest moment on air is kept" {
+  (end, length) = each(("5.04", 40ms), ("5.000001", 1us))
+  broadcast =
+    broadcast_of(["0 cd play A", "5 cd-fader level 80", "{end} cd-fader level 0", "9 cd stop"])
+  on_air = broadcast.timeline.stretches.filter(stretch => stretch.sound.tracks == [0])
+  expect on_air.map(stretch => (stretch.span.start, stretch.span.length())) == [(second(5), length)]
 }
 
 test "what is on air at the last event is kept" {

@@ -30,6 +30,17 @@ test "a silence gets another line when its cause changes" {
     ]
 }
 
+test "a silence is listed however short it is" {
+  (back, length) = each(("5.25", "0:00.250"), ("5.000001", "0:00.000001"))
+  expect silences_in([
+    "0 cd-fader level 80",
+    "0 cd play A",
+    "5 cd-fader level 0",
+    "{back} cd-fader level 80",
+    "9 cd stop",
+  ]) == ["{length} fader cd-fader closed, cutting off A [cd]"]
+}
+
 test "a silence names every source that was cut off" {
   expect silences_in(["0 host on", "0 host-fader level 0", "3 robot play B", "9 host off"]) == [
     "0:03 no track playing; fader host-fader closed, cutting off mic host",
