@@ -1,34 +1,41 @@
-// A slow, plain version of the whole program, which shares no code with it. It looks at each second
-// in turn, and tries every route from each source.
+// A slow, plain version of the whole program, which shares no code with it. It looks afresh at each
+// instant that the logs mention, and tries every route from each source. Times are in microseconds
+// since 2027-01-07 began in UTC, and offsets are in minutes.
+
+pub const second = 1_000_000
 
 pub data Cable { source: Text, target: Text }
 
 // The first letter of a part's name gives its kind: player, voice (a mic), fader, mixer or switch.
-pub data Entry { second: Int, part: Text, verb: Text, value: Text = "" }
+pub data Entry { at: Int, offset: Int, part: Text, verb: Text, value: Text = "" }
 
+// The entries are in the order that they take effect.
 pub data Evening { parts: List<Text>, cables: List<Cable>, entries: List<Entry> }
 
-fn Evening.last_entry(self, part: Str, second: Int) -> Entry? {
-  @entries.last_where(entry => entry.part == part and entry.second <= second)
+fn Evening.last_entry(self, part: Str, at: Int) -> Entry? {
+  @entries.last_where(entry => entry.part == part and entry.at <= at)
 }
 
-// Names the track that a player is playing, or a mic that's on. Each play has its own title.
-fn Evening.running(self, part: Str, second: Int) -> Text? {
-  verb = (try @last_entry(part, second)).verb
-  if verb == "on" { return "mic {part}" }
+// `start` is the position of the entry that started it, which tells two plays of a title apart.
+data Source { name: Text, start: Int }
+
+// The track that a player is playing, or a mic that's on.
+fn Evening.running(self, part: Str, at: Int) -> Source? {
+  verb = (try @last_entry(part, at)).verb
+  if verb == "on" { return Source { name: "mic {part}", start: 0 } }
   if verb != "play" and verb != "resume" { return none }
-  start = try @entries.last_where(
-    entry => entry.part == part and entry.second <= second and entry.verb == "play"
+  start = try @entries.find_last_where(
+    entry => entry.part == part and entry.at <= at and entry.verb == "play"
   )
-  "{start.value} [{part}]"
+  Source { name: "{@entries[start].value} [{part}]", start }
 }
 
 // Says what stops sound from passing along a cable, if anything does.
-fn Evening.obstacle(self, cable: Cable, second: Int) -> Text? {
+fn Evening.obstacle(self, cable: Cable, at: Int) -> Text? {
   name = cable.target
   if name == "stream" or name.starts_with("m") { return none }
   kind = if name.starts_with("f") { "fader" } else { "switch" }
-  entry = @last_entry(name, second) else return "{kind} {name} not logged yet"
+  entry = @last_entry(name, at) else return "{kind} {name} not logged yet"
   if kind == "fader" and entry.value == "0" { return "fader {name} closed" }
   if kind == "switch" and entry.value != cable.source {
     return "switch {name} set to {entry.value}"
@@ -49,22 +56,31 @@ fn Evening.routes(self, start: Text, visited: List<Text>) -> List<List<Int>> {
   routes
 }
 
-data Second { tracks: List<Text> = [], mics: List<Text> = [], reasons: List<Text> = [] }
+// What was heard from one instant to the next. `cut_off` is the sources that weren't.
+data Slot {
+  start: Int,
+  end: Int,
+  tracks: List<Source> = [],
+  mics: List<Text> = [],
+  cut_off: List<Source> = [],
+  reasons: List<Text> = [],
+}
 
-fn Evening.listen(self, second: Int) -> Second {
-  var heard = Second {}, is_any_playing = false
+fn Evening.listen(self, start: Int, end: Int) -> Slot {
+  var heard = Slot { start, end }, is_any_playing = false
   for part in @parts {
-    name = @running(part, second) else continue
+    source = @running(part, start) else continue
     is_player = part.starts_with("p")
     if is_player { is_any_playing = true }
 
     blocked =
-      @routes(part, []).map(route => route.filter(at => @obstacle(@cables[at], second) is not none))
+      @routes(part, []).map(route => route.filter(at => @obstacle(@cables[at], start) is not none))
     fewest = blocked.map(route => route.size).min()
+    if fewest != 0 { heard.cut_off.push(source) }
     if fewest is none {
-      heard.reasons.push("{name} isn't wired to the stream")
+      heard.reasons.push("{source.name} isn't wired to the stream")
     } else if fewest == 0 {
-      if is_player { heard.tracks.push(name) } else { heard.mics.push(part) }
+      if is_player { heard.tracks.push(source) } else { heard.mics.push(part) }
     } else {
       var places = List<(Int, Int)>(), obstacles = List<Text>()
       for route in blocked.filter(route => route.size == fewest) {
@@ -72,10 +88,10 @@ fn Evening.listen(self, second: Int) -> Second {
       }
 
       for (_, at) in places.sorted() {
-        obstacles.push_unique(@obstacle(@cables[at], second) else panic("it's blocked"))
+        obstacles.push_unique(@obstacle(@cables[at], start) else panic("it's blocked"))
       }
 
-      heard.reasons.push("{obstacles.join(" and ")}, cutting off {name}")
+      heard.reasons.push("{obstacles.join(" and ")}, cutting off {source.name}")
     }
   }
 
@@ -83,31 +99,57 @@ fn Evening.listen(self, second: Int) -> Second {
   heard
 }
 
-fn length(seconds: Int) -> Text { "{seconds / 60}:{(seconds % 60).zero_pad(2)}" }
+// How a report writes times: at which offset, and with how many decimal places.
+pub data Style { offset: Int, places: Int }
 
-pub fn clock(second: Int) -> Text { "20:{(second / 60).zero_pad(2)}:{(second % 60).zero_pad(2)}" }
-
-fn row(start: Int, end: Int, seconds: Int, text: Str) -> Text {
-  "2027-01-07 {clock(start)} {clock(end)} {length(seconds)} {text}"
+fn Style.minutes_and_seconds(self, micros: Int) -> Text {
+  whole = "{(micros / second / 60 % 60).zero_pad(2)}:{(micros / second % 60).zero_pad(2)}"
+  if @places == 0 { whole } else { "{whole}.{(micros % second).zero_pad(6)[..@places]}" }
 }
 
-// The row of the play that begins at this second, if one does.
-fn play_row(seconds: [Second], start: Int, track: Text, dip: Int) -> Text? {
-  if seconds[..start].last_items(dip + 1).any(second => second.tracks.has(track)) { return none }
-  var end = start + 1
-  while seconds[end..].first_items(dip + 1).any(second => second.tracks.has(track)) { end += 1 }
-  audible = seconds[start..end].count(second => second.tracks.has(track))
+// An evening lasts less than an hour.
+fn Style.length(self, micros: Int) -> Text { @minutes_and_seconds(micros).trim_prefix("0") }
+
+fn Style.clock(self, at: Int) -> Text {
+  local = at + @offset * 60 * second
+  "{(local / second / 3600 % 24).zero_pad(2)}:{@minutes_and_seconds(local)}"
+}
+
+pub fn Style.date_and_clock(self, at: Int) -> Text {
+  "2027-01-{(7 + (at / second + @offset * 60) / 86400).zero_pad(2)} {@clock(at)}"
+}
+
+pub fn Style.zone(self) -> Text {
+  sign = if @offset < 0 { "-" } else { "+" }
+  "{sign}{(@offset.abs() / 60).zero_pad(2)}:{(@offset.abs() % 60).zero_pad(2)}"
+}
+
+fn Style.row(self, start: Int, end: Int, length: Int, text: Str) -> Text {
+  "{@date_and_clock(start)} {@clock(end)} {@length(length)} {text}"
+}
+
+fn time_in(slots: [Slot], is_counted: fn(Slot) -> Bool) -> Int {
+  slots.sum(slot => if is_counted(slot) { slot.end - slot.start } else { 0 })
+}
+
+// The row of the play that begins at `start`, if one does.
+fn Style.play_row(self, slots: [Slot], start: Int, track: Source, dip: Int) -> Text? {
+  heard = slots.filter(slot => slot.tracks.has(track))
+  if heard.any(slot => slot.start < start and start - slot.end <= dip) { return none }
+  var end = start
+  while heard.first_where(slot => end <= slot.start <= end + dip) is some(next) { end = next.end }
+  audible = time_in(heard, slot => start <= slot.start < end)
   dips = if audible == end - start {
     ""
   } else {
-    ", not counting {length(end - start - audible)} of dips"
+    ", not counting {@length(end - start - audible)} of dips"
   }
 
-  row(start, end, audible, "music {track}{dips}")
+  @row(start, end, audible, "music {track.name}{dips}")
 }
 
-// What a second has apart from plain music.
-fn Second.label(self) -> Text? {
+// What a slot has apart from plain music.
+fn Slot.label(self) -> Text? {
   if @mics.is_empty() {
     return if @tracks.is_empty() { "silence {@reasons.join("; ")}" } else { none }
   }
@@ -115,45 +157,76 @@ fn Second.label(self) -> Text? {
   if @tracks.is_empty() { "talk {@mics.join(", ")}" } else { "talk-over {@mics.join(", ")} over " }
 }
 
-// The row of the talk or the silence that begins at this second, if one does.
-fn other_row(seconds: [Second], start: Int) -> Text? {
-  label = try seconds[start].label()
-  if start > 0 and seconds[start - 1].label() == label { return none }
-  var end = start, over = List<Text>()
-  while end < seconds.size and seconds[end].label() == label {
-    for track in seconds[end].tracks { over.push_unique(track) }
-    end += 1
-  }
-
-  row(start, end, end - start, label + over.join(", "))
+// Starting a title again changes the cause of a silence, though its words stay the same.
+fn Slot.shares_row(self, other: Slot) -> Bool {
+  @label() == other.label() and (not @mics.is_empty() or @cut_off == other.cut_off)
 }
 
-// The lines of the report, with single spaces. The entries are in order, and begin at second 0.
+// The row of the talk or the silence that begins with this slot, if one does.
+fn Style.other_row(self, slots: [Slot], first: Int) -> Text? {
+  slot = slots[first]
+  label = try slot.label()
+  if first > 0 and slots[first - 1].shares_row(slot) { return none }
+  var end = slot.start, over = List<Source>()
+  for next in slots[first..] {
+    if not next.shares_row(slot) { break }
+    for track in next.tracks { over.push_unique(track) }
+    end = next.end
+  }
+
+  @row(slot.start, end, end - slot.start, label + over.map(track => track.name).join(", "))
+}
+
+// An event that changes nothing in the report doesn't make it show fractions.
+fn places_needed(slots: [Slot], start: Int, end: Int) -> Int {
+  var changes: List<Int> = [start, end]
+  for at in 1..slots.size {
+    (before, after) = (slots[at - 1], slots[at])
+    if before.tracks != after.tracks
+        or before.mics != after.mics
+        or (after.tracks.is_empty() and not before.shares_row(after)) {
+      changes.push(after.start)
+    }
+  }
+
+  if changes.all(at => at % second == 0) { return 0 }
+  if changes.all(at => at % 1000 == 0) { 3 } else { 6 }
+}
+
+// The lines of the report, with single spaces.
 pub fn Evening.report(self, dip: Int) -> List<Text> {
-  end = @entries[@entries.size - 1].second
-  seconds = List.filled_by(end, second => @listen(second))
+  var instants = @entries.map(entry => entry.at)
+  instants.dedup()
+  (start, end) = (instants[0], instants[instants.size - 1])
+  slots = List.filled_by(instants.size - 1, at => @listen(instants[at], instants[at + 1]))
+  style = Style { offset: @entries[0].offset, places: places_needed(slots, start, end) }
   var lines: List<Text> = [
-    "As aired from 2027-01-07 20:00:00 to 2027-01-07 {clock(end)} (UTC+00:00)",
+    "As aired from {style.date_and_clock(start)} to {style.date_and_clock(end)} (UTC{style.zone()})",
     "START END LENGTH WHAT DETAILS",
   ]
 
-  for start, second in seconds {
-    lines += second.tracks.filter_map(track => play_row(seconds, start, track, dip))
-    if other_row(seconds, start) is some(line) { lines.push(line) }
+  var plays = 0
+  for at, slot in slots {
+    play_rows = slot.tracks.filter_map(track => style.play_row(slots, slot.start, track, dip))
+    plays += play_rows.size
+    lines += play_rows
+    if style.other_row(slots, at) is some(line) { lines.push(line) }
   }
 
-  plays = lines.count(line => line.contains(" music "))
-  music = seconds.filter(second => not second.tracks.is_empty())
-  silence = seconds.count(second => second.tracks.is_empty() and second.mics.is_empty())
+  music = time_in(slots, slot => not slot.tracks.is_empty())
+  overlap = time_in(slots, slot => slot.tracks.size > 1)
+  talk_over = time_in(slots, slot => not slot.tracks.is_empty() and not slot.mics.is_empty())
+  silence = time_in(slots, slot => slot.tracks.is_empty() and slot.mics.is_empty())
   lines += [
-    "Music ({plays.with_noun("play", "plays")}) {length(music.size)}",
-    "with tracks overlapping {length(music.count(second => second.tracks.size > 1))}",
-    "with talk over it {length(music.count(second => not second.mics.is_empty()))}",
-    "Talk without music {length(end - music.size - silence)}",
-    "Total airtime {length(end - silence)}",
-    "Silence {length(silence)}",
+    "Music ({plays.with_noun("play", "plays")}) {style.length(music)}",
+    "with tracks overlapping {style.length(overlap)}",
+    "with talk over it {style.length(talk_over)}",
+    "Talk without music {style.length(end - start - music - silence)}",
+    "Total airtime {style.length(end - start - silence)}",
+    "Silence {style.length(silence)}",
   ]
 
-  last = @listen(end)
-  lines + (last.tracks + last.mics).map(name => "Still on air when the logs end: {name}")
+  last = @listen(end, end)
+  names = last.tracks.map(track => track.name) + last.mics
+  lines + names.map(name => "Still on air when the logs end: {name}")
 }

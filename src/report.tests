@@ -1,7 +1,7 @@
 import random
 import ./helpers { broadcast_of, test_station }
 import ./logs
-import ./model { Cable, Entry, Evening }
+import ./model { Cable, Entry, Evening, Style }
 
 // Returns each silence's length and reasons.
 fn silences_in(events: [Str]) -> List<Text> {
@@ -55,8 +55,17 @@ test "a closed fader isn't a silence while something else is on air" {
 // The model reads each part's kind from its first letter.
 const sources: List<Text> = ["p1", "p2", "p3", "v1", "v2"]
 const others: List<Text> = ["f1", "f2", "f3", "m1", "s1", "s2"]
+const titles: List<Text> = ["Zombie", "Hyperballad", "Feeling Good"]
+const offsets: List<Int> = [0, 60, 345, -210]
 
-fn pick(edit rng: random.Rng, choices: [Text]) -> Text { choices[rng.below(choices.size)] }
+// The smallest step that an evening's clocks take.
+table Tick    | micros: Int {
+  second      | 1_000_000
+  millisecond | 1000
+  microsecond | 1
+}
+
+fn pick<T: Copy>(edit rng: random.Rng, choices: [T]) -> T { choices[rng.below(choices.size)] }
 
 // Any wiring can come up, with loops, dead ends and parallel routes.
 fn random_cables(edit rng: random.Rng) -> List<Cable> {
@@ -77,7 +86,7 @@ fn Evening.random_action(self, edit rng: random.Rng, part: Text) -> (Text, Text)
     is_loaded =
       @entries.last_where(entry => entry.part == part) is some(last) and last.verb != "stop"
     verb = if is_loaded { pick(edit rng, ["play", "pause", "resume", "stop"]) } else { "play" }
-    return (verb, if verb == "play" { "Track {@entries.size}" } else { "" })
+    return (verb, if verb == "play" { pick(edit rng, titles) } else { "" })
   }
 
   inputs = @cables.filter(cable => cable.target == part).map(cable => cable.source)
@@ -88,17 +97,30 @@ fn Evening.random_action(self, edit rng: random.Rng, part: Text) -> (Text, Text)
   }
 }
 
-fn random_evening(seed: Int) -> Evening {
-  var rng = random.new(seed), second = 0
+// Many events come together or a tick apart, and many gaps are at the dip limit or just beside it.
+fn random_wait(edit rng: random.Rng, tick: Int, dip: Int) -> Int {
+  any_wait = rng.below(2 * model.second / tick + 1) * tick
+  pick(edit rng, [0, 0, 0, tick, tick, any_wait, any_wait, max(dip - tick, 0), dip, dip + tick])
+}
+
+// It begins just before midnight at some of the offsets.
+fn random_evening(edit rng: random.Rng, tick: Int, dip: Int) -> Evening {
+  var at = (23 * 3600 - 10) * model.second + pick(edit rng, [0, 3600 * model.second, tick])
   var evening = Evening { parts: sources + others, cables: random_cables(edit rng), entries: [] }
   while evening.entries.size < 60 {
     part = pick(edit rng, evening.parts)
     (verb, value) = evening.random_action(edit rng, part) else continue
-    evening.entries.push(Entry { second, part, verb, value })
-    second += rng.below(3)
+    evening.entries.push(Entry { at, offset: pick(edit rng, offsets), part, verb, value })
+    at += random_wait(edit rng, tick, dip)
   }
 
   evening
+}
+
+fn log_line(entry: Entry) -> Text {
+  style = Style { offset: entry.offset, places: 6 }
+  time_text = style.date_and_clock(entry.at).replace(" ", "T") + style.zone()
+  "{time_text} {entry.part} {entry.verb} {entry.value}"
 }
 
 table kind_word(first_letter: u8) -> Str {
@@ -118,20 +140,23 @@ fn real_report(evening: Evening, dip: DipLimit) -> Text {
 
   station = wiring.parse(declarations.join("\n"))
   parsed = evening.parts.map(part => {
-    lines = evening.entries
-      .filter(entry => entry.part == part)
-      .map(entry => "2027-01-07T{model.clock(entry.second)}Z {part} {entry.verb} {entry.value}")
+    lines = evening.entries.filter(entry => entry.part == part).map(entry => log_line(entry))
     logs.parse(station, lines.join("\n"), 0)
   })
 
-  write(station, replay.run(station, logs.merge(parsed)), dip, 0)
+  events = logs.merge(parsed)
+  write(station, replay.run(station, events), dip, evening.entries[0].offset)
 }
 
-type DipSeconds = Int where 0 <= it <= 6
-
-test "the whole report matches a model that listens second by second" (seed: Int, dip: DipSeconds) {
-  evening = random_evening(seed)
-  printed = real_report(evening, dip * 1s).lines().filter_map(line => {
+test "the whole report matches a plain model" (seed: Int, tick: Tick) {
+  var rng = random.new(seed)
+  dip = pick(edit rng, [
+    0,
+    5 * model.second,
+    rng.below(6 * model.second / tick.micros + 1) * tick.micros,
+  ])
+  evening = random_evening(edit rng, tick.micros, dip)
+  printed = real_report(evening, dip * 1us).lines().filter_map(line => {
     if line.is_blank() { none } else { line.words().list().join(" ") }
   })
 
