@@ -1,5 +1,8 @@
 // These tests run the real main on a simulated machine.
+import random
 import server/scenarios { CommandResult, run_command, write_file }
+import ./evenings { Tick }
+import ./model { Evening }
 
 const station_file = """
   player cd -> cd-fader
@@ -96,5 +99,34 @@ test "a mistake names its file and line, and no playlist is printed" with scenar
     expect run_command("station empty") == refusal(1, "the logs have no events")
     expect run_command("station players lost") == refusal(2, "lost: no such file or folder")
     expect run_command("station").exit_code == 2
+  })
+}
+
+test "shuffled logs give the report of a plain model" (seed: Int, tick: Tick) with scenarios {
+  var rng = random.new(seed)
+  dip = evenings.random_dip(edit rng, tick)
+  drawn = evenings.random_evening(edit rng, tick, dip)
+  shuffled = evenings.random_logs(edit rng, drawn.entries)
+
+  // Shuffling changes the order of events at one instant, and so what they mean.
+  order = model.order_of(shuffled)
+  evening = Evening { ..drawn, entries: order.map(((log, line)) => shuffled[log][line]) }
+
+  with_tool(() => {
+    write_file("station", evenings.wiring_file(evening))
+    var arguments = "--dip {dip}us station"
+    for log, entries in shuffled {
+      write_file("log{log}", evenings.log_file(entries))
+      arguments.add(" log{log}")
+    }
+
+    outcome = run_command(arguments)
+    if evening.first_mistake() is some(at) {
+      (log, line) = order[at]
+      expect outcome == refusal(1, "log{log}: line {line + 1}: this player has no track to resume")
+    } else {
+      expect (outcome.exit_code, outcome.stderr) == (0, "")
+      expect evenings.single_spaced(outcome.stdout) == evening.report(dip)
+    }
   })
 }

@@ -12,6 +12,32 @@ pub data Entry { at: Int, offset: Int, part: Text, verb: Text, value: Text = "" 
 // The entries are in the order that they take effect.
 pub data Evening { parts: List<Text>, cables: List<Cable>, entries: List<Entry> }
 
+// Puts the entries of some logs in the order that they take effect, each as its log and its line.
+pub fn order_of(logs: [List<Entry>]) -> List<(Int, Int)> {
+  var keys = List<(Int, Int, Int, Int)>()
+  for log, entries in logs {
+    began = entries.map(entry => entry.at).min() else continue
+    for line, entry in entries { keys.push((entry.at, began, log, line)) }
+  }
+
+  keys.sorted().map(((_, _, log, line)) => (log, line))
+}
+
+// Whether a player has anything to resume after these entries.
+pub fn has_track(entries: [Entry], player: Str) -> Bool {
+  verbs = entries.filter(entry => entry.part == player).map(entry => entry.verb)
+  verbs.last_where(verb => verb == "play" or verb == "stop") == "play"
+}
+
+// The position of the first entry that resumes nothing.
+pub fn Evening.first_mistake(self) -> Int? {
+  for at, entry in @entries {
+    if entry.verb == "resume" and not has_track(@entries[..at], entry.part) { return at }
+  }
+
+  none
+}
+
 fn Evening.last_entry(self, part: Str, at: Int) -> Entry? {
   @entries.last_where(entry => entry.part == part and entry.at <= at)
 }

@@ -1,0 +1,110 @@
+// Draws stations and evenings for the model, and writes them as files for the real code.
+import random
+import ./model { Cable, Entry, Evening, Style }
+
+// The model reads each part's kind from its first letter.
+const sources: List<Text> = ["p1", "p2", "p3", "v1", "v2"]
+const others: List<Text> = ["f1", "f2", "f3", "m1", "s1", "s2"]
+const titles: List<Text> = ["Zombie", "Hyperballad", "Feeling Good"]
+const offsets: List<Int> = [0, 60, 345, -210]
+
+// The smallest step that an evening's clocks take.
+pub table Tick | micros: Int {
+  second       | 1_000_000
+  millisecond  | 1000
+  microsecond  | 1
+}
+
+fn pick<T: Copy>(edit rng: random.Rng, choices: [T]) -> T { choices[rng.below(choices.size)] }
+
+// Any wiring can come up, with loops, dead ends and parallel routes.
+fn random_cables(edit rng: random.Rng) -> List<Cable> {
+  var cables = List<Cable>()
+  for source in sources + others {
+    for _ in 0..1 + rng.below(2) {
+      cables.push(Cable { source, target: pick(edit rng, others + ["stream"]) })
+    }
+  }
+
+  cables
+}
+
+fn Evening.random_action(self, edit rng: random.Rng, part: Text) -> (Text, Text)? {
+  if part.starts_with("f") { return ("level", pick(edit rng, ["0", "1", "100"])) }
+  if part.starts_with("v") { return (pick(edit rng, ["on", "off", "off"]), "") }
+  if part.starts_with("p") {
+    is_loaded = model.has_track(@entries, part)
+    verb = pick(edit rng, ["play", "pause", "stop", if is_loaded { "resume" } else { "play" }])
+    return (verb, if verb == "play" { pick(edit rng, titles) } else { "" })
+  }
+
+  inputs = @cables.filter(cable => cable.target == part).map(cable => cable.source)
+  if part.starts_with("s") and not inputs.is_empty() {
+    ("select", pick(edit rng, inputs))
+  } else {
+    none
+  }
+}
+
+pub fn random_dip(edit rng: random.Rng, tick: Tick) -> Int {
+  any_dip = rng.below(6 * model.second / tick.micros + 1) * tick.micros
+  pick(edit rng, [0, 5 * model.second, any_dip])
+}
+
+// Many events come together or a tick apart, and many gaps are at the dip limit or just beside it.
+fn random_wait(edit rng: random.Rng, tick: Int, dip: Int) -> Int {
+  any_wait = rng.below(2 * model.second / tick + 1) * tick
+  pick(edit rng, [0, 0, 0, tick, tick, any_wait, any_wait, max(dip - tick, 0), dip, dip + tick])
+}
+
+// It begins just before midnight at some of the offsets.
+pub fn random_evening(edit rng: random.Rng, tick: Tick, dip: Int) -> Evening {
+  var at = (23 * 3600 - 10) * model.second + pick(edit rng, [0, 3600 * model.second, tick.micros])
+  var evening = Evening { parts: sources + others, cables: random_cables(edit rng), entries: [] }
+  while evening.entries.size < 60 {
+    part = pick(edit rng, evening.parts)
+    (verb, value) = evening.random_action(edit rng, part) else continue
+    evening.entries.push(Entry { at, offset: pick(edit rng, offsets), part, verb, value })
+    at += random_wait(edit rng, tick.micros, dip)
+  }
+
+  evening
+}
+
+// Deals the entries out among up to four logs, and shuffles each.
+pub fn random_logs(edit rng: random.Rng, entries: [Entry]) -> List<List<Entry>> {
+  var logs = List.filled(1 + rng.below(4), List<Entry>())
+  for entry in entries { logs[rng.below(logs.size)].push(entry) }
+  for edit log in logs { rng.shuffle(edit log) }
+  logs
+}
+
+fn log_line(entry: Entry) -> Text {
+  style = Style { offset: entry.offset, places: 6 }
+  time_text = style.date_and_clock(entry.at).replace(" ", "T") + style.zone()
+  "{time_text} {entry.part} {entry.verb} {entry.value}"
+}
+
+table kind_word(first_letter: u8) -> Str {
+  'p'  => "player"
+  'v'  => "mic"
+  'f'  => "fader"
+  'm'  => "mixer"
+  else => "switch"
+}
+
+pub fn wiring_file(evening: Evening) -> Text {
+  declarations = evening.parts.map(part => {
+    targets = evening.cables.filter(cable => cable.source == part).map(cable => cable.target)
+    "{kind_word(part[0])} {part} -> {targets.join(", ")}"
+  })
+
+  declarations.join("\n")
+}
+
+pub fn log_file(entries: [Entry]) -> Text { entries.map(entry => log_line(entry)).join("\n") }
+
+// A report's lines as the model writes them.
+pub fn single_spaced(report: Str) -> List<Text> {
+  report.lines().filter(line => not line.is_blank()).map(line => line.words().list().join(" "))
+}
