@@ -9,8 +9,25 @@ pub fn Line.mistake(self, message: Str) -> Mistake { Mistake { line: @number, me
 
 // Returns a file's lines, trimmed, apart from blank ones and comments.
 pub fn of(contents: [u8]) -> List<Line> {
+  claim if succeeds {
+    every later in 0..result.size {
+      every earlier in 0..later { result[earlier].number < result[later].number }
+    }
+  }
+
+  // Only blank lines and comments are left out.
+  claim if succeeds {
+    every at, bytes in (contents.strip_prefix("\u{feff}") else contents).parts('\n') {
+      bytes.trim().is_empty()
+        or bytes.trim().starts_with("#")
+        or any line in result { line.number == at + 1 and line.text.bytes == bytes.trim() }
+    }
+  }
+
   var lines = List<Line>(), number = 0
   for bytes in (contents.strip_prefix("\u{feff}") else contents).split('\n') {
+    invariant every line in lines { line.number <= number }
+
     number += 1
     text = bytes.trim().utf8() else fail Mistake { line: number, message: "this isn't UTF-8" }
 

@@ -1,4 +1,6 @@
 // Reads logs, which have lines such as `2027-01-07T20:00:00Z cd-fader level 80`.
+part proofs/logs
+
 import time
 import ./lines { Line }
 import ./routing { State }
@@ -55,6 +57,8 @@ fn parse_action(station: Wiring, part: PartId, text: Str, line: Line) -> Action 
 }
 
 fn parse_event(station: Wiring, line: Line, log: Size) -> Event {
+  claim if succeeds { result.origin == Origin { log, line: line.number } }
+
   (time_text, rest) = lines.first_word(line.text)
   (timestamp, offset) = time.Timestamp.parse_zoned(time_text) catch _ {
     fail line.mistake("expected a time with its offset, such as 2027-01-07T20:00:00+01:00")
@@ -67,18 +71,108 @@ fn parse_event(station: Wiring, line: Line, log: Size) -> Event {
   Event { at: timestamp.moment(), offset, part, action, origin: Origin { log, line: line.number } }
 }
 
+// Each event says that it's from this log, and they're in the order of their lines.
+pub spec fn is_numbered(events: [Event], log: Int) -> Bool {
+  every later, event in events {
+    event.origin.log == log
+      and every earlier in 0..later { events[earlier].origin.line < event.origin.line }
+  }
+}
+
 pub fn parse(station: Wiring, contents: [u8], log: Size) -> List<Event> {
+  // No line is skipped: each gives an event, or else the whole log is refused.
+  claim if succeeds {
+    lines.of(contents) returns read
+      and result.size == read.size
+      and every at, line in read { result[at].origin.line == line.number }
+  }
+
+  claim if succeeds { is_numbered(result, log) }
+
   lines.of(contents).map(line => parse_event(station, line, log))
+}
+
+pub spec fn all_events(logs: [List<Event>]) -> [Event] { logs.flat_map(log => log) }
+
+pub spec fn is_in_time_order(events: [Event]) -> Bool {
+  every later in 0..events.size {
+    every earlier in 0..later { events[earlier].at <= events[later].at }
+  }
+}
+
+// Each log is as `parse` returns it, given the log's position.
+pub spec fn are_numbered(logs: [List<Event>]) -> Bool {
+  every log, events in logs { is_numbered(events, log) }
+}
+
+// The time of a log's earliest event, whichever line that's on.
+spec fn beginning(log: [Event]) -> Int {
+  claim every event in log { result <= event.at.micros() }
+  claim log.is_empty() or any event in log { result == event.at.micros() }
+
+  last = log.last() else return 0
+  if log.size == 1 {
+    last.at.micros()
+  } else {
+    min(beginning(log[..log.size - 1]), last.at.micros())
+  }
+}
+
+// Which of two events takes effect first, if they're at the same instant.
+spec fn goes_first(logs: [List<Event>], a: Origin, b: Origin) -> Bool {
+  if a.log >= logs.size or b.log >= logs.size { return false }
+  if a.log == b.log { return a.line < b.line }
+  if beginning(logs[a.log]) == beginning(logs[b.log]) { return a.log < b.log }
+  beginning(logs[a.log]) < beginning(logs[b.log])
+}
+
+pub spec fn are_ties_in_order(logs: [List<Event>], events: [Event]) -> Bool {
+  every later in 0..events.size {
+    every earlier in 0..later {
+      if events[earlier].at == events[later].at {
+        goes_first(logs, events[earlier].origin, events[later].origin)
+      }
+    }
+  }
 }
 
 // Puts the events of all logs in order of time. Those at the same instant keep their order within
 // a log, and a log that began earlier goes first, so that rotated logs can be given in any order.
 pub fn merge(take logs: List<List<Event>>) -> List<Event> {
+  // No event is lost, changed, repeated or made up.
+  claim is_permutation(result, all_events(old logs))
+  claim is_in_time_order(result)
+  claim if are_numbered(old logs) { are_ties_in_order(old logs, result) }
+
+  spec given = logs
   logs.retain(log => not log.is_empty())
-  logs.sort_by(log => log.map(event => event.at).min() else panic("empty logs were removed"))
+  spec kept = logs
+  proof filter_flat_map(given, log => not log.is_empty(), log => log)
+  logs.sort_by(log => earliest(log))
+  spec ordered = logs
+  proof reordered_logs(ordered, kept)
+  prove if are_numbered(given) { are_logs_in_order(given, ordered) } by {
+    sorted_logs_are_in_order(given, kept, ordered)
+  }
 
   var events = List<Event>()
-  for log in take logs { events.append(log) }
+  for at, log in take logs {
+    invariant events == all_events(ordered[..at])
+
+    events.append(log)
+  }
+
   events.sort_by_int(event => event.at.micros())
+  prove if are_numbered(given) { are_ties_in_order(given, events) } by {
+    joined_in_order(given, ordered)
+    ties_stay_in_order(given, all_events(ordered), events)
+  }
+
   events
+}
+
+fn earliest(log: [Event]) -> Int {
+  claim result == beginning(log)
+
+  log.map(event => event.at.micros()).min() else panic("empty logs were removed")
 }
