@@ -6,7 +6,10 @@ import ./lines { Line }
 import ./routing { State }
 import ./wiring { PartId, Wire, Wiring }
 
-pub type Action = play(title: Text) | pause | resume | set(State)
+// Only `play` can put a track on a player.
+pub type Setting = State where it is not :playing(_) | :paused(_)
+
+pub type Action = play(title: Text) | pause | resume | set(Setting)
 
 // Where an event was read. `log` is its file's position among the logs that were given.
 pub data Origin { log: Size, line: Int }
@@ -15,7 +18,7 @@ pub data Event { at: Moment, offset: time.Offset, part: PartId, action: Action, 
 
 const full_level = 100
 
-fn fader_state(level_text: Str, line: Line) -> State {
+fn fader_state(level_text: Str, line: Line) -> Setting {
   if level_text.to_float() is some(level) and 0.0 <= level <= F64(full_level) {
     return if level == 0.0 { :closed } else { :open }
   }
@@ -23,7 +26,7 @@ fn fader_state(level_text: Str, line: Line) -> State {
   fail line.mistake("a level must be a number from 0 to {full_level}")
 }
 
-fn switch_state(station: Wiring, switch: PartId, input_name: Str, line: Line) -> State {
+fn switch_state(station: Wiring, switch: PartId, input_name: Str, line: Line) -> Setting {
   input = station.look_up(input_name, line)
   if not station.wires.has(Wire { source: input, target: switch }) {
     fail line.mistake("{input_name} isn't wired into {station.parts[switch].name}")

@@ -1,7 +1,9 @@
 // Replays events through the wiring, to find what was on the stream at each moment.
-import ./logs { Event, Origin }
-import ./routing { State }
-import ./sound { Sound }
+part proofs/replay
+
+import ./logs { Event, Origin, is_in_time_order }
+import ./routing { State, TrackId }
+import ./sound { Sound, is_sound_of }
 import ./timeline { Timeline }
 import ./wiring { PartId, Wiring }
 
@@ -17,6 +19,60 @@ pub data NoEvents {}
 
 // Something began to play, but the logs don't say what, so it can't be reported.
 pub data NothingToResume { origin: Origin }
+
+// The `play` events. A track's id is its position among them.
+pub spec fn starts(events: [Event]) -> [Event] { events.filter(event => event.action is :play(_)) }
+
+// What the events say of a part. Its latest setting or `play` decides, and a track is paused if the
+// player's very last event is a `pause`.
+pub spec fn state_after(events: [Event], part: Int) -> State {
+  at = events.find_last_where(event => event.part == part and event.action is :play(_) | :set(_))
+    else return :unlogged
+  if events[at].action is :set(setting) { return setting }
+  track = TrackId.of(starts(events[..at]).size) else return :unlogged  // No real list is so long.
+  is_paused = events.last_where(event => event.part == part) is some(last) and last.action is :pause
+  if is_paused { :paused(track) } else { :playing(track) }
+}
+
+// How the events have set each part at a moment. Those at that very moment have all taken effect.
+pub spec fn states_at(station: Wiring, events: [Event], moment: Int) -> [State] {
+  so_far = events.filter(event => event.at.micros() <= moment)
+  range_list(0, station.parts.size).map(part => state_after(so_far, part))
+}
+
+pub spec fn resumes_nothing(events: [Event], at: Int) -> Bool {
+  0 <= at < events.size
+    and events[at].action is :resume
+    and state_after(events[..at], events[at].part) is not :playing(_) | :paused(_)
+}
+
+// Each track has the title and the player of the event that started it.
+pub spec fn are_tracks_of(events: [Event], tracks: [Track]) -> Bool {
+  tracks.size == starts(events).size and every id, start in starts(events) {
+    start.action == :play(tracks[id].title) and start.part == tracks[id].player
+  }
+}
+
+// The timeline runs from the first event to the last, and holds what was heard at every moment.
+pub spec fn is_replay(station: Wiring, events: [Event], broadcast: Broadcast) -> Bool {
+  timeline = broadcast.timeline
+  not events.is_empty()
+    and timeline.start == events[0].at
+    and timeline.end == events[events.size - 1].at
+    and holds_what_was_heard(station, events, timeline)
+    and is_sound_of(
+      station,
+      states_at(station, events, timeline.end.micros()),
+      broadcast.last_sound,
+    )
+    and are_tracks_of(events, broadcast.tracks)
+}
+
+pub spec fn holds_what_was_heard(station: Wiring, events: [Event], timeline: Timeline) -> Bool {
+  every moment in timeline.start.micros()..timeline.end.micros() {
+    is_sound_of(station, states_at(station, events, moment), timeline.sound_at(moment))
+  }
+}
 
 fn next_state(state: State, event: Event, edit tracks: List<Track>) -> State {
   match event.action {
@@ -36,13 +92,32 @@ fn next_state(state: State, event: Event, edit tracks: List<Track>) -> State {
 // The events have to be in order of time. All those at one instant take effect together.
 pub fn run(station: Wiring, events: [Event]) -> Broadcast {
   require every at in 1..events.size { events[at - 1].at <= events[at].at }
+  claim if succeeds { is_replay(station, events, result) }
 
+  // Nothing else is refused.
+  claim (fails NoEvents) == events.is_empty()
+  claim (fails NothingToResume) == any at in 0..events.size { resumes_nothing(events, at) }
+
+  proof neighbors_in_order(events)
   first = events.first() else fail NoEvents {}
   var states = List.filled(station.parts.size, State.unlogged)
   var tracks = List<Track>(), timeline = Timeline(first.at)
-  for event in events {
+  for at, event in events {
+    invariant are_tracks_of(events[..at], tracks)
+    invariant timeline.start == first.at and timeline.end == events[max(at - 1, 0)].at
+
+    prove every moment in timeline.end.micros()..event.at.micros() {
+      states_at(station, events, moment) == states
+    } by {
+      between_events(station, events, at, states, moment)
+    }
+
     if event.at > timeline.end { timeline.extend(event.at, sound.of(station, states)) }
+
     states[event.part] = next_state(states[event.part], event, edit tracks)
+    prove every part in 0..states.size { states[part] == state_after(events[..at + 1], part) } by {
+      one_more_event(events[..at], event, part)
+    }
   }
 
   Broadcast { tracks, timeline, last_sound: sound.of(station, states) }

@@ -11,20 +11,26 @@ pub data Sound {
 
 pub fn Sound.is_silent(self) -> Bool { @tracks.is_empty() and @mics.is_empty() }
 
+// A source is heard if, and only if, it is running and has an open path to the stream.
+pub spec fn is_track_heard(station: Wiring, states: [State], track: TrackId) -> Bool {
+  any part in 0..states.size {
+    states[part] == :playing(track) and has_open_path(station, states, part)
+  }
+}
+
+pub spec fn is_mic_heard(station: Wiring, states: [State], part: PartId) -> Bool {
+  part < states.size and states[part] is :on and has_open_path(station, states, part)
+}
+
+pub spec fn is_sound_of(station: Wiring, states: [State], heard: Sound) -> Bool {
+  (every track: TrackId {
+    heard.tracks.has(track) == is_track_heard(station, states, track)
+  }) and (every part: PartId { heard.mics.has(part) == is_mic_heard(station, states, part) })
+}
+
 pub fn of(station: Wiring, states: [State]) -> Sound {
   require states.size == station.parts.size
-
-  // A source is heard if, and only if, it is running and has an open path to the stream.
-  claim every track: TrackId {
-    result.tracks.has(track) == any part in 0..states.size {
-      states[part] == :playing(track) and has_open_path(station, states, part)
-    }
-  }
-
-  claim every part: PartId {
-    result.mics.has(part)
-      == (part < states.size and states[part] is :on and has_open_path(station, states, part))
-  }
+  claim is_sound_of(station, states, result)
 
   is_connected = routing.connected(station, states)
   var tracks = List<TrackId>(), mics = List<PartId>()

@@ -1,10 +1,15 @@
 // The time that the logs cover, cut into stretches in which the sound doesn't change.
+part proofs/timeline
+
 import ./sound { Sound }
 
 // Includes its start but not its end.
 pub data Span { start: Moment, end: Moment } where start < end
 
 pub fn Span.length(self) -> Duration { @end - @start }
+
+// Claims give a moment as its `micros()`, so that they can count moments.
+pub spec fn Span.has(self, moment: Int) -> Bool { @start.micros() <= moment < @end.micros() }
 
 pub data Stretch { span: Span, sound: Sound }
 
@@ -21,11 +26,32 @@ pub type Timeline {
   }
   claim every at in 1..@stretches.size { @stretches[at - 1].span.end == @stretches[at].span.start }
 
+// Nothing is heard outside the timeline.
+pub spec fn Timeline.sound_at(self, moment: Int) -> Sound {
+  stretch = @stretches.first_where(stretch => stretch.span.has(moment)) else return Sound {}
+  stretch.sound
+}
+
 pub fn Timeline.new(start: Moment) -> Timeline { Timeline { start, end: start, stretches: [] } }
 
 // Records that this sound was heard from the timeline's end until the given moment.
 pub fn Timeline.extend(edit self, until: Moment, take heard: Sound) {
   require @end < until
+  claim @start == old @start and @end == until
+
+  // What was recorded earlier stays as it was.
+  claim every moment: Int {
+    @sound_at(moment)
+      == if (old @end).micros() <= moment < until.micros() {
+        heard
+      } else {
+        (old self).sound_at(moment)
+      }
+  } by {
+    stretches_are_in_order(old self)
+    found_in_its_stretch(old self, moment)
+    found_in_its_stretch(self, moment)
+  }
 
   if edit @stretches.last() is some(last) and last.sound == heard {
     last.span.end = until
