@@ -1,6 +1,7 @@
 // The time that the logs cover, cut into stretches in which the sound doesn't change.
 part proofs/timeline
 
+import ./routing { TrackId }
 import ./sound { Sound }
 
 // Includes its start but not its end.
@@ -30,6 +31,10 @@ pub type Timeline {
 pub spec fn Timeline.sound_at(self, moment: Int) -> Sound {
   stretch = @stretches.first_where(stretch => stretch.span.has(moment)) else return Sound {}
   stretch.sound
+}
+
+pub spec fn Timeline.has_track(self, track: TrackId, moment: Int) -> Bool {
+  @sound_at(moment).tracks.has(track)
 }
 
 pub fn Timeline.new(start: Moment) -> Timeline { Timeline { start, end: start, stretches: [] } }
