@@ -1,5 +1,5 @@
 // Explains a silence: which faders and switches kept each running source from the stream.
-import graph
+import ./routes
 import ./routing { State }
 import ./wiring { PartId, Wiring, stream }
 
@@ -35,21 +35,15 @@ fn blockers(station: Wiring, states: [State], source: PartId) -> List<Blocker> {
       and if station.parts[blocker.part].kind is :fader { blocker.state is not :open }
   }
 
-  network = graph.Network.from_edges(
-    states.size,
-    station.wires.map(wire => (Int(wire.source), Int(wire.target))),
-  ) else panic("wires join parts of the station")
-  costs =
-    station.wires.map(wire => if routing.is_open(station, states, wire) { u32(0) } else { u32(1) })
-  from_source = network.shortest_paths([source], costs)
-  to_stream = network.reversed().shortest_paths([stream], costs)
-  fewest = from_source.cost(stream) else return []
+  from_source = routes.fewest_obstacles(station, states, source, :downstream)
+  to_stream = routes.fewest_obstacles(station, states, stream, :upstream)
+  fewest = from_source[stream] else return []
 
   var found = List<Blocker>()
   for passed in 0..fewest {
     for wire in station.wires {
-      is_next_on_a_best_route = from_source.cost(wire.source) == passed
-        and to_stream.cost(wire.target) == fewest - passed - 1
+      is_next_on_a_best_route =
+        from_source[wire.source] == passed and to_stream[wire.target] == fewest - passed - 1
       if is_next_on_a_best_route and not routing.is_open(station, states, wire) {
         found.push_unique(Blocker { part: wire.target, state: states[wire.target] })
       }

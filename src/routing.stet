@@ -30,17 +30,22 @@ pub fn is_open(station: Wiring, states: [State], wire: Wire) -> Bool {
   }
 }
 
+// The wire leads to a mixer, the stream, an open fader or a switch that's set to the wire's source.
+pub spec fn lets_through(station: Wiring, states: [State], wire: Wire) -> Bool {
+  part = station.parts.get(wire.target) else return false
+  state = states.get(wire.target) else return false
+  part.kind is :mixer | :stream
+    or (part.kind is :fader and state is :open)
+    or (part.kind is :switch and state == :selecting(wire.source))
+}
+
 // The spec's "open path": a chain of the station's wires from `start` to the stream, on which every
 // fader is open and every switch is set to the part before it.
 pub spec fn is_open_path(station: Wiring, states: [State], start: Int, path: [Wire]) -> Bool {
   wire = path.first() else return start == stream
-  part = station.parts.get(wire.target) else return false
-  state = states.get(wire.target) else return false
   station.wires.has(wire)
     and wire.source == start
-    and (part.kind is :mixer | :stream
-      or (part.kind is :fader and state is :open)
-      or (part.kind is :switch and state == :selecting(wire.source)))
+    and lets_through(station, states, wire)
     and is_open_path(station, states, wire.target, path[1..])
 }
 
