@@ -1,7 +1,9 @@
 // Explains a silence: which faders and switches kept each running source from the stream.
-import ./routes
-import ./routing { State }
-import ./wiring { PartId, Wiring, stream }
+part proofs/blame
+
+import ./routes { is_fewest, is_route, obstacles }
+import ./routing { Path, State, has_open_path, is_open_path, lets_through }
+import ./wiring { PartId, Wire, Wiring, stream }
 
 // A fader or a switch that was in the way, and how it was set.
 pub data Blocker { part: PartId, state: State }
@@ -9,9 +11,56 @@ pub data Blocker { part: PartId, state: State }
 // A source that was running but not heard. It has no blockers if no wires lead to the stream.
 pub data CutOff { source: PartId, state: State, blockers: List<Blocker> }
 
+// No route from the source to the stream has fewer things in its way.
+spec fn is_best_route(station: Wiring, states: [State], source: PartId, route: [Wire]) -> Bool {
+  is_route(station, source, stream, route) and every other: Path {
+    if is_route(station, source, stream, other.wires) {
+      obstacles(station, states, route) <= obstacles(station, states, other.wires)
+    }
+  }
+}
+
+// The part blocks one of the source's best routes.
+spec fn is_to_blame(station: Wiring, states: [State], source: PartId, part: PartId) -> Bool {
+  any route: Path {
+    is_best_route(station, states, source, route.wires) and any wire in route.wires {
+      wire.target == part and not lets_through(station, states, wire)
+    }
+  }
+}
+
+// All that's to blame is named, as it was really set, and nothing else is.
+spec fn are_blockers_of(
+  station: Wiring,
+  states: [State],
+  source: PartId,
+  named: [Blocker],
+) -> Bool {
+  every blocker: Blocker {
+    named.has(blocker)
+      == (is_to_blame(station, states, source, blocker.part)
+        and states.get(blocker.part) == blocker.state)
+  }
+}
+
+// Every playing player and live mic is listed with its blockers, and nothing else is.
+pub spec fn explains_silence(station: Wiring, states: [State], cut_off: [CutOff]) -> Bool {
+  (every source, state in states {
+    if state is :playing(_) | :on {
+      any listed in cut_off { listed.source == source }
+    }
+  })
+    and every listed in cut_off {
+      states.get(listed.source) == listed.state
+        and listed.state is :playing(_) | :on
+        and are_blockers_of(station, states, listed.source, listed.blockers)
+    }
+}
+
 // Lists the playing players and the live mics. Call it only during a silence.
 pub fn cut_off_sources(station: Wiring, states: [State]) -> List<CutOff> {
   require states.size == station.parts.size
+  claim explains_silence(station, states, result)
 
   var cut_off = List<CutOff>()
   for source, state in states {
@@ -27,6 +76,7 @@ pub fn cut_off_sources(station: Wiring, states: [State]) -> List<CutOff> {
 // somebody most likely meant to use. This returns what blocks them, nearest to the source first.
 fn blockers(station: Wiring, states: [State], source: PartId) -> List<Blocker> {
   require states.size == station.parts.size, source < states.size
+  claim are_blockers_of(station, states, source, result)
 
   // An open fader is never blamed, and what's said of a blocker is how it was really set.
   claim every blocker in result {
@@ -35,18 +85,67 @@ fn blockers(station: Wiring, states: [State], source: PartId) -> List<Blocker> {
       and if station.parts[blocker.part].kind is :fader { blocker.state is not :open }
   }
 
+  // Only a fader or a switch is blamed, and never one that the source's sound gets through, such as
+  // a switch that's set the right way.
+  claim every blocker in result {
+    station.parts.get(blocker.part) is some(part)
+      and part.kind is :fader | :switch
+      and not routes.has_route_with(station, states, source, blocker.part, 0)
+  }
+
+  // If a source is wired to the stream and can't be heard, something is blamed.
+  claim every route: Path {
+    if is_route(station, source, stream, route.wires)
+        and not has_open_path(station, states, source) {
+      not result.is_empty()
+    }
+  }
+
   from_source = routes.fewest_obstacles(station, states, source, :downstream)
   to_stream = routes.fewest_obstacles(station, states, stream, :upstream)
   fewest = from_source[stream] else return []
 
   var found = List<Blocker>()
   for passed in 0..fewest {
-    for wire in station.wires {
+    for at, wire in station.wires {
+      invariant every blocker in found {
+        is_found(station, states, from_source, to_stream, fewest, blocker)
+      }
+
+      invariant every index, other in station.wires {
+        if is_on_best_route(station, states, from_source, to_stream, fewest, other)
+            and (from_source[other.source] else 0)
+              < (if index < at { passed + 1 } else { passed }) {
+          found.has(Blocker { part: other.target, state: states[other.target] })
+        }
+      }
+
       is_next_on_a_best_route =
         from_source[wire.source] == passed and to_stream[wire.target] == fewest - passed - 1
       if is_next_on_a_best_route and not routing.is_open(station, states, wire) {
         found.push_unique(Blocker { part: wire.target, state: states[wire.target] })
       }
+    }
+  }
+
+  prove every blocker: Blocker {
+    found.has(blocker)
+      == (is_to_blame(station, states, source, blocker.part)
+        and states.get(blocker.part) == blocker.state)
+  } by {
+    counts_show_blame(station, states, source, from_source, to_stream, fewest, blocker.part)
+  }
+
+  prove every blocker in found {
+    not routes.has_route_with(station, states, source, blocker.part, 0)
+  } by {
+    sound_never_passes_a_blocker(station, states, source, blocker.part)
+  }
+
+  proof something_is_to_blame(station, states, source, fewest)
+  prove every part in 0..states.size {
+    if is_to_blame(station, states, source, part) {
+      found.has(Blocker { part, state: states[part] })
     }
   }
 

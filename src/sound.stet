@@ -25,7 +25,11 @@ pub spec fn is_mic_heard(station: Wiring, states: [State], part: PartId) -> Bool
 pub spec fn is_sound_of(station: Wiring, states: [State], heard: Sound) -> Bool {
   (every track: TrackId {
     heard.tracks.has(track) == is_track_heard(station, states, track)
-  }) and (every part: PartId { heard.mics.has(part) == is_mic_heard(station, states, part) })
+  })
+    and (every part: PartId { heard.mics.has(part) == is_mic_heard(station, states, part) })
+    and if heard.tracks.is_empty() and heard.mics.is_empty() {
+      blame.explains_silence(station, states, heard.cut_off)
+    }
 }
 
 pub fn of(station: Wiring, states: [State]) -> Sound {

@@ -21,6 +21,9 @@ pub type Wiring {
 }
   claim stream < @parts.size
   claim every wire in @wires { wire.source < @parts.size and wire.target < @parts.size }
+  claim every wire in @wires {
+    @parts.get(wire.target) is some(part) and part.kind is not :player | :mic
+  }
 
 pub fn Wiring.find(self, name: Str) -> PartId? { @parts.find_where(part => part.name == name) }
 

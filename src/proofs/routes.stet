@@ -19,7 +19,6 @@ pub proof fn joined(
 
   if first.first() is some(wire) {
     joined(station, wire.target, middle, end, first[1..], second)
-    prove (first + second)[1..] == first[1..] + second
   }
 }
 
@@ -29,11 +28,7 @@ pub proof fn cut_at(station: Wiring, start: Int, end: Int, route: [Wire], at: In
   claim is_route(station, start, route[at].source, route[..at])
   claim is_route(station, route[at].target, end, route[at + 1..])
 
-  if at > 0 {
-    cut_at(station, route[0].target, end, route[1..], at - 1)
-    prove route[..at][1..] == route[1..][..at - 1]
-    prove route[at + 1..] == route[1..][at..]
-  }
+  if at > 0 { cut_at(station, route[0].target, end, route[1..], at - 1) }
 }
 
 spec fn has_route_between(
