@@ -1,15 +1,18 @@
 // aired [--dip LENGTH] WIRING LOG...
 //
 // Prints what a radio station's listeners heard. This is the only module that uses ports.
+part proofs/main
+
 import cli
 import io
 import system
 import ./lines { Mistake }
 import ./logs { Event }
-import ./plays { DipLimit }
-import ./replay
+import ./plays { DipLimit, Play, are_plays_of }
+import ./replay { Broadcast, is_on_air, is_replay }
 import ./report
-import ./wiring
+import ./timeline
+import ./wiring { Wiring }
 
 // Replays a station's logs through its wiring, and prints what went out on air.
 data Options {
@@ -36,6 +39,29 @@ fn mistake_in(file: cli.File, mistake: Mistake) -> Failure {
 }
 
 fn playlist(options: Options) -> Text {
+  // Every log is merged, just as it was parsed.
+  claim before logs.merge(parsed) {
+    parsed.size == options.log_files.size
+      and logs.are_numbered(parsed)
+      and every log, events in parsed {
+        any logs.parse(_, _, given) returned read { given == log and read == events }
+      }
+  }
+
+  // The plays that are reported are just those that the merged logs put on air.
+  claim before report.write(station, broadcast, aired, _) {
+    (last wiring.parse returned wired and wired == station)
+      and last logs.merge returned events
+      and is_replay(station, events, broadcast)
+      and are_plays_of(
+        aired,
+        options.longest_dip,
+        (track, moment) => is_on_air(station, events, track, moment),
+      )
+  }
+
+  claim if succeeds { last report.write returned text and result == text }
+
   station = wiring.parse(read(options.wiring_file)) catch Mistake(mistake) {
     fail mistake_in(options.wiring_file, mistake)
   }
@@ -58,10 +84,19 @@ fn playlist(options: Options) -> Text {
     }
   }
 
-  report.write(station, broadcast, options.longest_dip, events[0].offset)
+  aired = plays.find(broadcast.timeline, options.longest_dip)
+  proof plays_follow_the_logs(station, events, broadcast, options.longest_dip, aired)
+  report.write(station, broadcast, aired, events[0].offset)
 }
 
 fn main() -> u8 {
+  // A playlist is printed only if the whole input was understood, and then in full.
+  claim if result == 0 {
+    playlist never called or last playlist returned text and io.printed() == text.bytes
+  }
+
+  claim if playlist failed _ { result != 0 and io.with_stdout never called }
+
   options = cli.read<Options>("aired") catch e { return cli.report(e) }
   text = playlist(options) catch failure {
     return match failure {

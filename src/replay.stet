@@ -40,6 +40,14 @@ pub spec fn states_at(station: Wiring, events: [Event], moment: Int) -> [State] 
   range_list(0, station.parts.size).map(part => state_after(so_far, part))
 }
 
+// The logs put this track on air at this moment. They say nothing of the time after their last
+// event.
+pub spec fn is_on_air(station: Wiring, events: [Event], track: TrackId, moment: Int) -> Bool {
+  last = events.last() else return false
+  events[0].at.micros() <= moment < last.at.micros()
+    and sound.is_track_heard(station, states_at(station, events, moment), track)
+}
+
 pub spec fn resumes_nothing(events: [Event], at: Int) -> Bool {
   0 <= at < events.size
     and events[at].action is :resume

@@ -4,7 +4,7 @@ import unicode
 import ./airtime
 import ./blame { Blocker, CutOff }
 import ./notation { Notation }
-import ./plays { DipLimit, Play }
+import ./plays { Play }
 import ./replay { Broadcast }
 import ./routing { TrackId }
 import ./talk { Talk }
@@ -133,14 +133,8 @@ fn Report.still_on_air(self) -> Text {
   unicode.format_table(names.map(name => ["Still on air when the logs end: {name}"]), [])
 }
 
-pub fn write(
-  station: Wiring,
-  broadcast: Broadcast,
-  longest_dip: DipLimit,
-  offset: time.Offset,
-) -> Text {
+pub fn write(station: Wiring, broadcast: Broadcast, aired: [Play], offset: time.Offset) -> Text {
   report = Report { station, broadcast, notation: Notation(broadcast.timeline, offset) }
-  aired = plays.find(broadcast.timeline, longest_dip)
   sections: List<Text> = [
     report.heading(),
     report.playlist(aired),

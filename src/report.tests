@@ -5,10 +5,13 @@ import ./logs
 
 // Returns each silence's length and reasons.
 fn silences_in(events: [Str]) -> List<Text> {
-  write(test_station(), broadcast_of(events), 5s, 0).lines().filter_map(line => {
-    (times, reasons) = line.cut_text("  silence  ")
-    "{try times.words().last()} {(try reasons).trim()}"
-  })
+  broadcast = broadcast_of(events)
+  write(test_station(), broadcast, plays.find(broadcast.timeline, 5s), 0)
+    .lines()
+    .filter_map(line => {
+      (times, reasons) = line.cut_text("  silence  ")
+      "{try times.words().last()} {(try reasons).trim()}"
+    })
 }
 
 test "a silence gets another line when its cause changes" {
@@ -64,6 +67,7 @@ test "the whole report matches a plain model" (seed: Int, tick: Tick) {
   })
 
   broadcast = replay.run(station, logs.merge(parsed))
-  printed = write(station, broadcast, dip * 1us, evening.entries[0].offset)
+  aired = plays.find(broadcast.timeline, dip * 1us)
+  printed = write(station, broadcast, aired, evening.entries[0].offset)
   expect evenings.single_spaced(printed) == evening.report(dip)
 }
