@@ -1,5 +1,5 @@
 // Totals for the whole broadcast.
-import ./timeline { Stretch, Timeline }
+import ./timeline { Stretch, Timeline, lengths_count_moments }
 
 pub data Airtime {
   music: Duration = 0s,
@@ -25,12 +25,33 @@ pub spec fn silent_micros(stretches: [Stretch]) -> Int {
   })
 }
 
+pub spec fn talk_over_micros(stretches: [Stretch]) -> Int {
+  stretches.sum(stretch => if stretch.sound.tracks.size > 0 and stretch.sound.mics.size > 0 {
+    stretch.span.length().micros()
+  } else {
+    0
+  })
+}
+
 pub fn total(timeline: Timeline) -> Airtime {
   // Music counts once, however many tracks are on air.
   claim result.music.micros() == music_micros(timeline.stretches)
 
   // Silence is the time with no track and no mic.
   claim result.silence.micros() == silent_micros(timeline.stretches)
+
+  // Talk over music is the time with both a track and a mic.
+  claim result.talk_over.micros() == talk_over_micros(timeline.stretches)
+
+  // The same holds moment by moment, which is how replay.run's claim is worded.
+  claim result.music.micros() == timeline.count_moments(heard => heard.tracks.size > 0) by {
+    lengths_count_moments(timeline, heard => heard.tracks.size > 0)
+  }
+
+  claim result.silence.micros()
+      == timeline.count_moments(heard => heard.tracks.size + heard.mics.size == 0) by {
+    lengths_count_moments(timeline, heard => heard.tracks.size + heard.mics.size == 0)
+  }
 
   // No second is lost or counted twice.
   claim result.music.micros() + result.talk.micros() + result.silence.micros()
@@ -40,6 +61,8 @@ pub fn total(timeline: Timeline) -> Airtime {
   for at, stretch in timeline.stretches {
     invariant airtime.music.micros() == music_micros(timeline.stretches[..at])
     invariant airtime.silence.micros() == silent_micros(timeline.stretches[..at])
+    invariant airtime.talk_over.micros() == talk_over_micros(timeline.stretches[..at])
+    invariant 0s <= airtime.talk_over <= airtime.music
     invariant airtime.music >= 0s and airtime.talk >= 0s and airtime.silence >= 0s
     invariant airtime.music.micros() + airtime.talk.micros() + airtime.silence.micros()
       == if at == 0 {

@@ -86,7 +86,29 @@ fn Report.heading(self) -> Text {
   "As aired from {start} to {end} ({@notation.zone_name()})\n"
 }
 
-fn Report.playlist(self, aired: [Play]) -> Text {
+fn Report.rows(self, aired: [Play]) -> List<Row> {
+  // Each play has a row, with its own times and track, and no other music is listed.
+  claim result.count(row => row.what == "music") == aired.size
+  claim every play in aired {
+    any row in result {
+      row.what == "music"
+        and row.span == play.span
+        and row.length == play.audible
+        and row.details.starts_with(@broadcast.tracks[play.track].title)
+    }
+  }
+
+  // So does each silence, however short it is.
+  spec silences = @broadcast.timeline.stretches.filter(
+    stretch => stretch.sound.tracks.is_empty() and stretch.sound.mics.is_empty()
+  )
+  claim result.count(row => row.what == "silence") == silences.size
+  claim every silence in silences {
+    any row in result {
+      row.what == "silence" and row.span == silence.span and row.length == silence.span.length()
+    }
+  }
+
   var rows = aired.map(play => @play_row(play))
   rows += talk.find(@broadcast.timeline).map(spoken => @talk_row(spoken))
   for stretch in @broadcast.timeline.stretches {
@@ -94,8 +116,12 @@ fn Report.playlist(self, aired: [Play]) -> Text {
   }
 
   rows.sort_by(row => row.span.start)
+  rows
+}
 
+fn Report.playlist(self, aired: [Play]) -> Text {
   var cells: List<List<Text>> = [["START", "END", "LENGTH", "WHAT", "DETAILS"]]
+  rows = @rows(aired)
   for row in take rows {
     cells.push([
       @notation.date_and_time(row.span.start),
@@ -134,6 +160,10 @@ fn Report.still_on_air(self) -> Text {
 }
 
 pub fn write(station: Wiring, broadcast: Broadcast, aired: [Play], offset: time.Offset) -> Text {
+  claim any Report.rows(report, listed) returned _ {
+    report.broadcast == broadcast and listed == aired
+  }
+
   report = Report { station, broadcast, notation: Notation(broadcast.timeline, offset) }
   sections: List<Text> = [
     report.heading(),

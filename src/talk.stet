@@ -13,15 +13,60 @@ fn Talk.carries_on_in(self, stretch: Stretch) -> Bool {
     and @over.is_empty() == stretch.sound.tracks.is_empty()
 }
 
+fn Talk.extend(edit self, stretch: Stretch) {
+  claim @span == Span { start: (old @span).start, end: stretch.span.end } and @mics == old @mics
+  claim every track: TrackId {
+    @over.has(track) == ((old @over).has(track) or stretch.sound.tracks.has(track))
+  }
+
+  claim @over.is_empty() == ((old @over).is_empty() and stretch.sound.tracks.is_empty())
+
+  @span.end = stretch.span.end
+  for track in stretch.sound.tracks { @over.push_unique(track) }
+}
+
+// The talk includes all of this stretch, and names its mics and its tracks.
+spec fn Talk.covers(self, stretch: Stretch) -> Bool {
+  @span.start <= stretch.span.start
+    and stretch.span.end <= @span.end
+    and @mics == stretch.sound.mics
+    and @over.is_empty() == stretch.sound.tracks.is_empty()
+    and every track in stretch.sound.tracks { @over.has(track) }
+}
+
+spec fn is_covered(talks: [Talk], stretch: Stretch) -> Bool {
+  stretch.sound.mics.is_empty() or any talk in talks { talk.covers(stretch) }
+}
+
 pub fn find(timeline: Timeline) -> List<Talk> {
+  // No talk is left out, and it's called a talk-over just when there was music.
+  claim every stretch in timeline.stretches { is_covered(result, stretch) }
+
+  // The talks take no more time than mics were on air.
+  claim result.sum(talk => talk.span.length().micros())
+    == timeline.stretches.sum(stretch => if stretch.sound.mics.is_empty() {
+      0
+    } else {
+      stretch.span.length().micros()
+    })
+
   var talks = List<Talk>()
-  for stretch in timeline.stretches {
+  for at, stretch in timeline.stretches {
+    invariant every earlier in timeline.stretches[..at] { is_covered(talks, earlier) }
+
     if stretch.sound.mics.is_empty() { continue }
+    spec before = talks
     if edit talks.last() is some(talk) and talk.carries_on_in(stretch) {
-      talk.span.end = stretch.span.end
-      for track in stretch.sound.tracks { talk.over.push_unique(track) }
+      talk.extend(stretch)
     } else {
       talks.push(Talk { span: stretch.span, mics: stretch.sound.mics, over: stretch.sound.tracks })
+    }
+
+    prove talks[talks.size - 1].covers(stretch)
+    prove every earlier in timeline.stretches[..at] {
+      every index, talk in before {
+        if talk.covers(earlier) { talks[index].covers(earlier) }
+      }
     }
   }
 

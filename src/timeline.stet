@@ -37,6 +37,11 @@ pub spec fn Timeline.has_track(self, track: TrackId, moment: Int) -> Bool {
   @sound_at(moment).tracks.has(track)
 }
 
+// How many microseconds had such a sound.
+pub spec fn Timeline.count_moments(self, is_counted: fn(Sound) -> Bool) -> Int {
+  range_list(@start.micros(), @end.micros()).count(moment => is_counted(@sound_at(moment)))
+}
+
 pub fn Timeline.new(start: Moment) -> Timeline { Timeline { start, end: start, stretches: [] } }
 
 // Records that this sound was heard from the timeline's end until the given moment.
