@@ -24,7 +24,7 @@ test "each kind of part has its own actions" {
 
 test "a fader is closed only at level 0" {
   expect action_of("fader level {each("0", "0.00")}") == :set(:closed)
-  expect action_of("fader level {each("0.1", "1", "100")}") == :set(:open)
+  expect action_of("fader level {each("0.000001", "0.1", "1", "100")}") == :set(:open)
 }
 
 test "a level has to be in range" {
@@ -53,6 +53,14 @@ test "an action has to suit its part" {
 test "a time needs a real date and an offset" {
   time_text = each("20:00:00", "2027-01-07T20:00:00", "2027-02-30T20:00:00Z")
   expect events_in("# note\n{time_text} cd stop") fails Mistake { line: 2, .. }
+}
+
+test "a time is cut to the microsecond, and a leap second is the second that follows it" {
+  (written, meant) = each(
+    ("2027-01-07T20:00:00.0000019Z", "2027-01-07T20:00:00.000001Z"),
+    ("2016-12-31T23:59:60.2Z", "2017-01-01T00:00:00.2Z"),
+  )
+  expect events_in("{written} cd stop")[0].at == events_in("{meant} cd stop")[0].at
 }
 
 fn merged_origins(texts: [Str]) -> List<(Int, Int)> {

@@ -62,6 +62,23 @@ test "--dip sets the longest gap in a play" with scenarios {
   })
 }
 
+test "without --dip, the longest gap in a play is 5 seconds" with scenarios {
+  (back, plays_found) = each(("05", 1), ("05.000001", 2))
+  with_tool(() => {
+    write_file("faders", fader_log.replace("19:05:02", "19:05:{back}"))
+    expect run_command("station players faders").stdout.count("  music  ") == plays_found
+  })
+}
+
+test "times may be before 1970 or far in the future" with scenarios {
+  with_tool(() => {
+    write_file("station", "player cd -> stream")
+    write_file("players", "9999-12-31T23:59:59Z cd stop\n1969-12-31T23:59:59.5Z cd play A")
+    expect run_command("station players").stdout
+      .contains("\n1969-12-31 23:59:59.500  23:59:59.000  70389527:59:59.500  music  A [cd]\n")
+  })
+}
+
 test "it warns of a track that never ends, and a title can't control the terminal" with scenarios {
   with_tool(() => {
     write_file("players", "2027-01-07T19:00:00Z cd play A\u{1b}[2J")

@@ -18,6 +18,12 @@ test "fractions of a second are shown if the timeline has any" {
   expect notation_for(1ms).time_of_day(Moment.epoch() - 1ms) == "23:59:59.999"
 }
 
+test "a fraction in the start alone is shown too" {
+  var timeline = Timeline(Moment.epoch() + 250ms)
+  timeline.extend(Moment.epoch() + 1s, Sound {})
+  expect Notation(timeline, 0).time_of_day(timeline.start) == "00:00:00.250"
+}
+
 test "times are shown at the offset" {
   notation = notation_for(1s, -210)
   expect notation.date_and_time(Moment.epoch()) == "1969-12-31 20:30:00"
