@@ -92,7 +92,7 @@ fn playlist(options: Options) -> Text {
 fn main() -> u8 {
   // A playlist is printed only if the whole input was understood, and then in full.
   claim if result == 0 {
-    playlist never called or last playlist returned text and io.printed() == text.bytes
+    cli.read<Options> failed _ or (last playlist returned text and io.printed() == text.bytes)
   }
 
   claim if playlist failed _ { result != 0 and io.with_stdout never called }

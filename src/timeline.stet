@@ -7,7 +7,11 @@ import ./sound { Sound }
 // Includes its start but not its end.
 pub data Span { start: Moment, end: Moment } where start < end
 
-pub fn Span.length(self) -> Duration { @end - @start }
+pub fn Span.length(self) -> Duration {
+  claim result.micros() == @end.micros() - @start.micros()
+
+  @end - @start
+}
 
 // Claims give a moment as its `micros()`, so that they can count moments.
 pub spec fn Span.has(self, moment: Int) -> Bool { @start.micros() <= moment < @end.micros() }
