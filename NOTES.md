@@ -27,7 +27,8 @@
 - `pause` or `stop` on an idle player does nothing. `resume` on a player with no paused or playing
   track is a mistake, since the report couldn't say what was played.
 - Logs with no events at all are a mistake.
-- Every silence is listed, however short, and gets another line whenever its cause changes.
+- Every silence is listed, however short, and gets another line whenever its cause changes. That
+  includes starting a cut-off title again, though both lines then read the same.
 - A silence names each running source and what blocks it. If the source has several routes, only
   those with the fewest closed faders and switches are blamed.
 - A fader or a switch that has had no event is blamed as "not logged yet".
@@ -36,3 +37,4 @@
 - What is on air at the last event counts up to that event, and is named below the totals.
 - All times are shown at the offset of the earliest event, even after the clocks change.
 - Times are read to the microsecond. Fractions of a second are shown only if the report needs them.
+- A leap second (`23:59:60`) is read as the second that follows it.

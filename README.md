@@ -52,18 +52,38 @@ So begin the logs with how everything was set, even a fader that never moves. Th
 the first event to the last. [NOTES.md](NOTES.md) has the finer rules.
 
 ## What's proved, and what's tested
-Proved:
-- Given how every part is set, a track or a mic is heard if, and only if, it is running and an open
-  path connects it to the stream.
-- Two plays of the same start of a track are always more than the dip limit apart.
-- A track's plays add up to exactly the time that it was heard, whatever overlapped it.
-- The totals of music and of silence count each of their seconds once. With talk, they add up to
-  the whole time of the report.
-- An open fader is never blamed for a silence.
+The proofs start from the wiring and the events as they were read, and end at the report's rows.
+Proved, for any station and any logs, to the microsecond:
+- No line of a log is skipped. Each one that isn't blank or a comment gives an event, or else the
+  run fails and no playlist is printed.
+- Merging keeps every event of every log, in order of time, and breaks ties as NOTES.md says.
+- From the first event to the last, a track or a mic counts as heard if, and only if, the events so
+  far have left it running, with an open path to the stream. The replay only refuses logs that have
+  no events, or a `resume` with no track.
+- The plays are just what was heard. Each begins and ends with its track on air, and gets exactly
+  the time in between for which it was on air, whatever overlapped it. No heard moment is left out.
+- No play has a gap that's longer than the dip limit, and two plays of the same start of a track
+  are always more than that apart.
+- Each play has a row with its times and its title, each silence has a row however short it is, and
+  there are no other rows of music or silence.
+- A silence's causes are every running source, each with all the faders and switches that block its
+  least blocked routes, and no others. If the source is wired to the stream, something is blamed.
+  An open fader never is, nor a switch that's set to let the source's sound through.
+- The talks that are found cover all the time that a mic was heard and no more, each with the right
+  mics. One is a talk-over just when there was music.
+- The totals of music, of talk over it and of silence count each of their seconds once. Music, talk
+  and silence add up to the whole time of the report.
 
-Only tested: reading the files, following each part's setting through the logs, splitting a play
-after a long gap, talk-overs, the total of overlaps, which switches are blamed, that a silence's
-causes are complete, and the printed text. Whole reports are compared with a separate
-second-by-second model, on random stations and logs.
+Only tested:
+- Reading the files and the options, what each line means, and that a valid line is accepted.
+- The total of overlaps, where one talk ends and the next begins, that a talk-over names no extra
+  tracks, and the order of rows and of causes.
+- Turning rows, causes, talks and totals into text, and what's said to be still on air.
+
+For those, whole reports are compared with a separate, plain model. It's given random stations, and
+shuffled logs with fractions of a second, several offsets and repeated titles.
+
+It isn't proved that every run finishes, or that none panics. Indexes and the like are checked at
+run time, where a failure would stop the program before it prints.
 
 A script also runs a year of logs. Its 2.1 million events take about 2 seconds and 600 MB of memory.
