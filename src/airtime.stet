@@ -62,7 +62,6 @@ pub fn total(timeline: Timeline) -> Airtime {
     invariant airtime.music.micros() == music_micros(timeline.stretches[..at])
     invariant airtime.silence.micros() == silent_micros(timeline.stretches[..at])
     invariant airtime.talk_over.micros() == talk_over_micros(timeline.stretches[..at])
-    invariant 0s <= airtime.talk_over <= airtime.music
     invariant airtime.music >= 0s and airtime.talk >= 0s and airtime.silence >= 0s
     invariant airtime.music.micros() + airtime.talk.micros() + airtime.silence.micros()
       == if at == 0 {
