@@ -33,6 +33,8 @@ fn Report.play_row(self, play: Play) -> Row {
 }
 
 fn Report.talk_row(self, spoken: Talk) -> Row {
+  claim result.what != "music" and result.what != "silence"
+
   var details = spoken.mics.map(mic => @part_name(mic)).join(", ")
   if not spoken.over.is_empty() {
     details.add(" over {spoken.over.map(track => @track_name(track)).join(", ")}")
@@ -66,6 +68,10 @@ fn Report.describe_cut_off(self, cut_off: CutOff) -> Text {
 }
 
 fn Report.silence_row(self, silence: Stretch) -> Row {
+  claim result.what == "silence"
+    and result.span == silence.span
+    and result.length == silence.span.length()
+
   var reasons = List<Text>()
   if not silence.sound.cut_off.any(cut_off => cut_off.state is :playing(_)) {
     reasons.push("no track playing")
@@ -86,6 +92,16 @@ fn Report.heading(self) -> Text {
   "As aired from {start} to {end} ({@notation.zone_name()})\n"
 }
 
+spec fn silent_stretches(stretches: [Stretch]) -> [Stretch] {
+  stretches.filter(stretch => stretch.sound.tracks.is_empty() and stretch.sound.mics.is_empty())
+}
+
+spec fn lists_silence(rows: [Row], span: Span) -> Bool {
+  any row in rows {
+    row.what == "silence" and row.span == span and row.length == span.length()
+  }
+}
+
 fn Report.rows(self, aired: [Play]) -> List<Row> {
   // Each play has a row, with its own times and track, and no other music is listed.
   claim result.count(row => row.what == "music") == aired.size
@@ -99,19 +115,20 @@ fn Report.rows(self, aired: [Play]) -> List<Row> {
   }
 
   // So does each silence, however short it is.
-  spec silences = @broadcast.timeline.stretches.filter(
-    stretch => stretch.sound.tracks.is_empty() and stretch.sound.mics.is_empty()
-  )
+  spec silences = silent_stretches(@broadcast.timeline.stretches)
   claim result.count(row => row.what == "silence") == silences.size
-  claim every silence in silences {
-    any row in result {
-      row.what == "silence" and row.span == silence.span and row.length == silence.span.length()
-    }
-  }
+  claim every silence in silences { lists_silence(result, silence.span) }
 
   var rows = aired.map(play => @play_row(play))
   rows += talk.find(@broadcast.timeline).map(spoken => @talk_row(spoken))
-  for stretch in @broadcast.timeline.stretches {
+  for at, stretch in @broadcast.timeline.stretches {
+    // The proof is slow and unsteady without these.
+    invariant rows.count(row => row.what == "silence")
+      == silent_stretches(@broadcast.timeline.stretches[..at]).size
+    invariant every earlier in @broadcast.timeline.stretches[..at] {
+      if earlier.sound.is_silent() { lists_silence(rows, earlier.span) }
+    }
+
     if stretch.sound.is_silent() { rows.push(@silence_row(stretch)) }
   }
 
