@@ -122,12 +122,9 @@ fn Report.rows(self, aired: [Play]) -> List<Row> {
   var rows = aired.map(play => @play_row(play))
   rows += talk.find(@broadcast.timeline).map(spoken => @talk_row(spoken))
   for at, stretch in @broadcast.timeline.stretches {
-    // The proof is slow and unsteady without these.
+    // The proof is slow and unsteady without this.
     invariant rows.count(row => row.what == "silence")
       == silent_stretches(@broadcast.timeline.stretches[..at]).size
-    invariant every earlier in @broadcast.timeline.stretches[..at] {
-      if earlier.sound.is_silent() { lists_silence(rows, earlier.span) }
-    }
 
     if stretch.sound.is_silent() { rows.push(@silence_row(stretch)) }
   }

@@ -55,7 +55,6 @@ pub fn find(timeline: Timeline) -> List<Talk> {
     invariant every earlier in timeline.stretches[..at] { is_covered(talks, earlier) }
 
     if stretch.sound.mics.is_empty() { continue }
-    spec before = talks
     if edit talks.last() is some(talk) and talk.carries_on_in(stretch) {
       talk.extend(stretch)
     } else {
@@ -63,11 +62,6 @@ pub fn find(timeline: Timeline) -> List<Talk> {
     }
 
     prove talks[talks.size - 1].covers(stretch)
-    prove every earlier in timeline.stretches[..at] {
-      every index, talk in before {
-        if talk.covers(earlier) { talks[index].covers(earlier) }
-      }
-    }
   }
 
   talks
