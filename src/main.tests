@@ -119,6 +119,23 @@ test "a mistake names its file and line, and no playlist is printed" with scenar
   })
 }
 
+test "an event that has run into the title before it stops the report" with scenarios {
+  with_tool(() => {
+    // The logger died before it ended its line, or `cat` joined a log that has no last newline.
+    write_file("players", player_log.replace("\n", ""))
+    expect run_command("station players faders")
+      == refusal(1, "players: line 1: this title has an event in it, so a line break is missing")
+  })
+}
+
+test "a log that a power cut has partly zeroed stops the report" with scenarios {
+  with_tool(() => {
+    write_file("players", player_log.replace("man\n2027", "\u{0}".repeat(8)))
+    expect run_command("station players faders")
+      == refusal(1, "players: line 1: this has a zero byte, so the file is damaged or isn't UTF-8")
+  })
+}
+
 test "shuffled logs give the report of a plain model" (seed: Int, tick: Tick) with scenarios {
   var rng = random.new(seed)
   dip = evenings.random_dip(edit rng, tick)
