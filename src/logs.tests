@@ -1,3 +1,5 @@
+import random
+import ./evenings
 import ./lines { Mistake }
 
 const one_studio = """
@@ -61,6 +63,30 @@ test "a time is cut to the microsecond, and a leap second is the second that fol
     ("2016-12-31T23:59:60.2Z", "2017-01-01T00:00:00.2Z"),
   )
   expect events_in("{written} cd stop")[0].at == events_in("{meant} cd stop")[0].at
+}
+
+fn refused_line(station: Wiring, log: Str) -> Int? {
+  _ = parse(station, log, 0) catch Mistake(mistake) { return mistake.line }
+  none
+}
+
+test "wherever an event is torn off or zeroed, the log is refused at that line" (seed: Int) {
+  var rng = random.new(seed)
+  evening = evenings.random_evening(edit rng, :millisecond, 0)
+  station = wiring.parse(evenings.wiring_file(evening))
+  at = rng.below(evening.entries.size - 1)
+  (first, second) = (evening.entries[at..at + 1], evening.entries[at + 1..at + 2])
+  (line, next_line) = (evenings.log_file(first), evenings.log_file(second))
+  whole = "{line}\n{next_line}"
+  expect refused_line(station, whole) is none
+
+  for kept in 1..=line.size {
+    expect refused_line(station, line[..kept] + next_line) == 1
+
+    zeros = 1 + rng.below(whole.size - kept)
+    zeroed = whole[..kept] + "\u{0}".repeat(zeros) + whole[kept + zeros..]
+    expect refused_line(station, zeroed) == 1
+  }
 }
 
 fn merged_origins(texts: [Str]) -> List<(Int, Int)> {
