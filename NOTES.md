@@ -27,6 +27,8 @@
 - `pause` or `stop` on an idle player does nothing. `resume` on a player with no paused or playing
   track is a mistake, since the report couldn't say what was played.
 - Logs with no events at all are a mistake.
+- Signs of a damaged file are mistakes too: a zero byte, or a title that ends with a whole event
+  (a time, a part and what it did), as when a line break is lost.
 - Every silence is listed, however short, and gets another line whenever its cause changes. That
   includes starting a cut-off title again, though both lines then read the same.
 - A silence names each running source and what blocks it. If the source has several routes, only

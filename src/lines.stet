@@ -36,6 +36,14 @@ pub fn of(contents: [u8]) -> List<Line> {
       fail Mistake { line: number, message: "lines must end in LF or CR LF" }
     }
 
+    // A power cut can leave zeros in place of any number of lines.
+    if text.has(0) {
+      fail Mistake {
+        line: number,
+        message: "this has a zero byte, so the file is damaged or isn't UTF-8",
+      }
+    }
+
     if not text.is_empty() and not text.starts_with("#") { lines.push(Line { number, text }) }
   }
 

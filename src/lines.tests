@@ -6,6 +6,7 @@ test "blank lines and comments are left out, but still counted" {
 test "a line that isn't text is a mistake" {
   expect of(['a', '\n', 0xe9, '\n']) fails Mistake { line: 2, message: "this isn't UTF-8" }
   expect of("# note\ra\r") fails Mistake { line: 1, message: "lines must end in LF or CR LF" }
+  expect of("a\n{each("", "b", "# note")}\u{0}") fails Mistake { line: 2, .. }
 }
 
 expect first_word("play \t Nina  Simone") == ("play", "Nina  Simone")

@@ -59,6 +59,37 @@ fn parse_action(station: Wiring, part: PartId, text: Str, line: Line) -> Action 
   }
 }
 
+// Reads what follows an event's time.
+fn parse_part_and_action(station: Wiring, text: Str, line: Line) -> (PartId, Action) {
+  (name, action_text) = lines.first_word(text)
+  if name.is_empty() { fail line.mistake("expected a part's name after the time") }
+  part = station.look_up(name, line)
+  (part, parse_action(station, part, action_text, line))
+}
+
+fn ends_with_time(word: [u8]) -> Bool {
+  for start in 0..word.size {
+    if time.parse(word[start..]) is not none { return true }
+  }
+
+  false
+}
+
+// A title can be any text, so it would swallow the next event if its line break were lost.
+fn ends_with_event(station: Wiring, title: Str, line: Line) -> Bool {
+  var rest = title
+  while not rest.is_empty() {
+    (word, after) = lines.first_word(rest)
+    rest = after
+    if ends_with_time(word) {
+      _ = parse_part_and_action(station, after, line) catch _ { continue }
+      return true
+    }
+  }
+
+  false
+}
+
 fn parse_event(station: Wiring, line: Line, log: Size) -> Event {
   claim if succeeds { result.origin == Origin { log, line: line.number } }
 
@@ -67,10 +98,11 @@ fn parse_event(station: Wiring, line: Line, log: Size) -> Event {
     fail line.mistake("expected a time with its offset, such as 2027-01-07T20:00:00+01:00")
   }
 
-  (name, action_text) = lines.first_word(rest)
-  if name.is_empty() { fail line.mistake("expected a part's name after the time") }
-  part = station.look_up(name, line)
-  action = parse_action(station, part, action_text, line)
+  (part, action) = parse_part_and_action(station, rest, line)
+  if action is :play(title) and ends_with_event(station, title, line) {
+    fail line.mistake("this title has an event in it, so a line break is missing")
+  }
+
   Event { at: timestamp.moment(), offset, part, action, origin: Origin { log, line: line.number } }
 }
 

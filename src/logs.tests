@@ -65,6 +65,16 @@ test "a time is cut to the microsecond, and a leap second is the second that fol
   expect events_in("{written} cd stop")[0].at == events_in("{meant} cd stop")[0].at
 }
 
+test "a title may resemble an event" {
+  title = each(
+    "News 2027-01-07T19:00:00Z",
+    "2027-01-07T19:00:00Z desk recording",
+    "Live 2027-01-07T19:00:00Z host Anna",
+    "Never make the cd stop",
+  )
+  expect action_of("cd play {title}") == :play(title)
+}
+
 fn refused_line(station: Wiring, log: Str) -> Int? {
   _ = parse(station, log, 0) catch Mistake(mistake) { return mistake.line }
   none
