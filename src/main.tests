@@ -79,6 +79,23 @@ test "times may be before 1970 or far in the future" with scenarios {
   })
 }
 
+test "a stop in a leap second doesn't end the track that follows it" with scenarios {
+  with_tool(() => {
+    write_file("station", "player cd -> stream")
+    write_file(
+      "players",
+      """
+        2016-12-31T23:57:00Z cd play A
+        2016-12-31T23:59:60.8Z cd stop
+        2017-01-01T00:00:00.1Z cd play B
+        2017-01-01T00:03:00Z cd stop
+        """,
+    )
+    expect run_command("station players").stdout
+      .contains("\n2017-01-01 00:00:00.100  00:03:00.000  2:59.900  music    B [cd]\n")
+  })
+}
+
 test "it warns of a track that never ends, and a title can't control the terminal" with scenarios {
   with_tool(() => {
     write_file("players", "2027-01-07T19:00:00Z cd play A\u{1b}[2J")
