@@ -105,6 +105,23 @@ fn merged_origins(texts: [Str]) -> List<(Int, Int)> {
   merge(logs).map(event => (Int(event.origin.log), event.origin.line))
 }
 
+type Micros = Int where 0 <= it < 1_000_000
+
+test "events that were logged in order stay in order" (fractions: [Micros; 3]) {
+  // The seconds around a leap second, at three offsets.
+  (minute, next_minute, offset) = each(
+    ("2016-12-31T23:59", "2017-01-01T00:00", "Z"),
+    ("2015-07-01T05:44", "2015-07-01T05:45", "+05:45"),
+    ("2016-12-31T20:29", "2016-12-31T20:30", "-03:30"),
+  )
+  var log = ""
+  for second in ["{minute}:59", "{minute}:60", "{next_minute}:00", "{next_minute}:01"] {
+    for micros in fractions.sorted() { log.add("{second}.{micros.zero_pad(6)}{offset} cd stop\n") }
+  }
+
+  expect merged_origins([log]) == List.filled_by(12, at => (0, at + 1))
+}
+
 test "logs are merged by time, whatever their order and their offsets" {
   players = "2027-01-07T21:00:03+01:00 cd stop\n2027-01-07T21:00:01+01:00 cd play A"
   faders = "2027-01-07T20:00:01.5Z fader level 9"
