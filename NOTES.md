@@ -39,4 +39,4 @@
 - What is on air at the last event counts up to that event, and is named below the totals.
 - All times are shown at the offset of the earliest event, even after the clocks change.
 - Times are read to the microsecond. Fractions of a second are shown only if the report needs them.
-- A leap second (`23:59:60`) is read as the second that follows it.
+- A leap second (`23:59:60`) takes no time: its events all happen as the next second begins.

@@ -59,6 +59,16 @@ fn parse_action(station: Wiring, part: PartId, text: Str, line: Line) -> Action 
   }
 }
 
+fn parse_time(text: Str, line: Line) -> (Moment, time.Offset) {
+  (timestamp, offset) = time.Timestamp.parse_zoned(text) catch _ {
+    fail line.mistake("expected a time with its offset, such as 2027-01-07T20:00:00+01:00")
+  }
+
+  // A leap second is parsed as the next second, so its fraction would put it among later events.
+  is_leap_second = text["YYYY-MM-DDThh:mm:".size..].starts_with("60")
+  (if is_leap_second { timestamp.moment().round_down(1s) } else { timestamp.moment() }, offset)
+}
+
 // Reads what follows an event's time.
 fn parse_part_and_action(station: Wiring, text: Str, line: Line) -> (PartId, Action) {
   (name, action_text) = lines.first_word(text)
@@ -94,16 +104,13 @@ fn parse_event(station: Wiring, line: Line, log: Size) -> Event {
   claim if succeeds { result.origin == Origin { log, line: line.number } }
 
   (time_text, rest) = lines.first_word(line.text)
-  (timestamp, offset) = time.Timestamp.parse_zoned(time_text) catch _ {
-    fail line.mistake("expected a time with its offset, such as 2027-01-07T20:00:00+01:00")
-  }
-
+  (at, offset) = parse_time(time_text, line)
   (part, action) = parse_part_and_action(station, rest, line)
   if action is :play(title) and ends_with_event(station, title, line) {
     fail line.mistake("this title has an event in it, so a line break is missing")
   }
 
-  Event { at: timestamp.moment(), offset, part, action, origin: Origin { log, line: line.number } }
+  Event { at, offset, part, action, origin: Origin { log, line: line.number } }
 }
 
 // Each event says that it's from this log, and they're in the order of their lines.

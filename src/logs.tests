@@ -57,10 +57,10 @@ test "a time needs a real date and an offset" {
   expect events_in("# note\n{time_text} cd stop") fails Mistake { line: 2, .. }
 }
 
-test "a time is cut to the microsecond, and a leap second is the second that follows it" {
+test "a time is cut to the microsecond, and a leap second takes no time" {
   (written, meant) = each(
     ("2027-01-07T20:00:00.0000019Z", "2027-01-07T20:00:00.000001Z"),
-    ("2016-12-31T23:59:60.2Z", "2017-01-01T00:00:00.2Z"),
+    ("2016-12-31T23:59:60.2Z", "2017-01-01T00:00:00Z"),
   )
   expect events_in("{written} cd stop")[0].at == events_in("{meant} cd stop")[0].at
 }
