@@ -1,0 +1,32 @@
+#!/bin/sh
+# Checks that time grows in step with the logs. Each run takes a few seconds, and would take minutes
+# if every event had to look through those before it.
+set -eu
+
+cat > station <<'END'
+player cd -> cd-fader
+fader cd-fader -> stream
+mic host -> stream
+END
+
+# Sets things up with the first event, and then gives the other two in turn, three minutes apart,
+# for four years. A # stands for a number that's new each time.
+check() {
+  awk -v setup="$1" -v even="$2" -v odd="$3" 'BEGIN {
+    print "2027-01-01T00:00:00Z cd-fader level 80\n2027-01-01T00:00:00Z " setup
+    split("31 28 31 30 31 30 31 31 30 31 30 31", days)
+    for (year = 2027; year < 2031; year++) for (month = 1; month <= 12; month++) {
+      for (day = 1; day <= days[month]; day++) for (minute = 0; minute < 1440; minute += 3) {
+        event = count++ % 2 ? odd : even
+        printf "%d-%02d-%02dT%02d:%02d:00Z %s\n", year, month, day, minute / 60, minute % 60,
+          event ~ /#$/ ? substr(event, 1, length(event) - 1) count : event
+      }
+    }
+  }' > log
+
+  timeout 30 "$PROGRAM" station log > out || { echo "failed or took over 30 s: $*"; exit 1; }
+  grep -q "^Music ($4)" out
+}
+
+# One talk-over has every track.
+check 'host on' 'cd play #' 'cd play #' '700,799 plays'
