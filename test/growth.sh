@@ -24,9 +24,21 @@ check() {
     }
   }' > log
 
-  timeout 30 "$PROGRAM" station log > out || { echo "failed or took over 30 s: $*"; exit 1; }
+  timeout 30 "$PROGRAM" --dip 3m station log > out || { echo "failed or took over 30 s: $*"; exit 1; }
   grep -q "^Music ($4)" out
 }
 
 # One talk-over has every track.
 check 'host on' 'cd play #' 'cd play #' '700,799 plays'
+
+# One play has every dip.
+check 'cd play A' 'cd-fader level 0' 'cd-fader level 80' '1 play'
+
+# Each track is a play of its own, with a silence after it.
+check 'host off' 'cd play #' 'cd stop' '350,400 plays'
+
+# One track has every talk-over.
+check 'cd play A' 'host on' 'host off' '1 play'
+
+# Nothing is heard, and the cause keeps changing.
+check 'cd-fader level 0' 'cd play #' 'cd play #' '0 plays'
