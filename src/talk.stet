@@ -3,8 +3,9 @@ import ./routing { TrackId }
 import ./timeline { Span, Stretch, Timeline }
 import ./wiring { PartId }
 
-// It's a talk-over if `over` has any tracks. There was then music throughout.
-pub data Talk { span: Span, mics: List<PartId>, over: List<TrackId> }
+// It's a talk-over if `over` has any tracks. There was then music throughout. They're in the order
+// that they were first heard.
+pub data Talk { span: Span, mics: List<PartId>, over: Set<TrackId> }
 
 // A change of track doesn't end a talk-over, but a change of mics does.
 fn Talk.carries_on_in(self, stretch: Stretch) -> Bool {
@@ -22,7 +23,7 @@ fn Talk.extend(edit self, stretch: Stretch) {
   claim @over.is_empty() == ((old @over).is_empty() and stretch.sound.tracks.is_empty())
 
   @span.end = stretch.span.end
-  for track in stretch.sound.tracks { @over.push_unique(track) }
+  @over.extend(stretch.sound.tracks)
 }
 
 // The talk includes all of this stretch, and names its mics and its tracks.
@@ -58,7 +59,11 @@ pub fn find(timeline: Timeline) -> List<Talk> {
     if edit talks.last() is some(talk) and talk.carries_on_in(stretch) {
       talk.extend(stretch)
     } else {
-      talks.push(Talk { span: stretch.span, mics: stretch.sound.mics, over: stretch.sound.tracks })
+      talks.push(Talk {
+        span: stretch.span,
+        mics: stretch.sound.mics,
+        over: Set.of(stretch.sound.tracks),
+      })
     }
 
     prove talks[talks.size - 1].covers(stretch)
