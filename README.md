@@ -1,7 +1,7 @@
 # What Went Out on Air
 
 `aired` replays a radio station's player, fader, mic and switch logs through its wiring, and prints
-what listeners heard. Tracks that were only previewed in headphones are left out.
+what listeners heard. A track that was only previewed in headphones never counts as a play.
 
     stet build -o tmp/aired
     tmp/aired example/station.txt example/*.log
@@ -37,8 +37,9 @@ allowed. See [example/station.txt](example/station.txt).
 
 ## The logs
 Each line is `TIME NAME EVENT`. The time needs its offset, as in `2027-01-07T20:00:00Z` or
-`2027-01-07T21:00:00.250+01:00`. Give any number of logs, which needn't be sorted. In all files,
-blank lines and lines that begin with `#` are ignored.
+`2027-01-07T21:00:00.250+01:00`. Give any number of logs. They needn't be sorted, but a part's events
+that have the same time must be in the order that they happened: `play` and then `stop` plays
+nothing. In all files, blank lines and lines that begin with `#` are ignored.
 
 | Kind | Events | Before its first event |
 |-|-|-|
@@ -68,16 +69,19 @@ Proved, for any station and any logs, to the microsecond:
   there are no other rows of music or silence.
 - A silence's causes are every running source, each with all the faders and switches that block its
   least blocked routes, and no others. If the source is wired to the stream, something is blamed.
-  An open fader never is, nor a switch that's set to let the source's sound through.
+  An open fader never is, nor a switch that the source's sound is getting through.
 - The talks that are found cover all the time that a mic was heard and no more, each with the right
   mics. One is a talk-over just when there was music.
 - The totals of music, of talk over it and of silence count each of their seconds once. Music, talk
   and silence add up to the whole time of the report.
 
 Only tested:
-- Reading the files and the options, what each line means, and that a valid line is accepted.
-- The total of overlaps, where one talk ends and the next begins, that a talk-over names no extra
-  tracks, and the order of rows and of causes.
+- Reading the options and the right files, what each line means, that a valid line is accepted, and
+  that a damaged one is refused.
+- That each talk gets a row, where one talk ends and the next begins, and that a talk-over names no
+  extra tracks.
+- The total of overlaps, adding music and talk to give total airtime, and the order of rows and of
+  causes.
 - Turning rows, causes, talks and totals into text, and what's said to be still on air.
 
 For those, whole reports are compared with a separate, plain model. It's given random stations, and
@@ -87,3 +91,6 @@ It isn't proved that every run finishes, or that none panics. Indexes and the li
 run time, where a failure would stop the program before it prints.
 
 A script also runs a year of logs. Its 2.1 million events take about 2 seconds and 600 MB of memory.
+Silences cost more when many sources are running, since each one is explained. With 8 mics left on
+behind closed faders in four studios, and a silence after every track, a year took 30 seconds and
+2 GB.
