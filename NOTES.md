@@ -6,10 +6,22 @@
 - **How low is a closed fader?** Only level 0 is closed, so a very quiet track is still reported.
 - **What do the station's logs look like?** The spec gives no formats, so the program has its own,
   and real logs have to be converted to them.
+- **Should a silence name previews and idle mics?** It names every running source, since the logs
+  can't tell a preview from a forgotten fader. So a previewed title can appear in a silence's line,
+  even from a player that only feeds headphones, and mics that are always on appear in every one.
+  Naming only players that are wired to the stream would be shorter, but could hide a real cause.
+- **Can a log be newest first, or sorted as text?** Events at the same time apply in the order of
+  their lines. In such a log, `stop` and then `play B` within one timestamp are swapped, and B is
+  lost with no warning. The program could refuse that pair, but would then refuse a real false start.
+- **Should a hole in the logs be noticed?** Each part stays as it was until its next event. If a
+  day's log or a `stop` is missing, a track can be reported as playing for hours. An event that has
+  run into the end of a comment is lost in the same way. A limit on a play's length would catch some.
+- **Should times follow the clocks when they change?** They keep the offset in the heading, so a
+  report that begins in winter shows summer's plays an hour early. Each row could give its own.
 
 ## Rules that must always hold
 1. A track counts only while it is playing and an open path connects it to the stream. A preview in
-   headphones is never reported, and nothing that listeners heard is left out.
+   headphones never counts as a play, and nothing that listeners heard is left out.
 2. A brief fader dip never turns one play into two.
 3. Tracks that overlap each keep all of their audible seconds.
 4. Total airtime counts each second once: music, talk and silence add up to the time that the logs
@@ -38,5 +50,6 @@
 - A talk-over lasts through a change of track, and ends when the mics change or the music stops.
 - What is on air at the last event counts up to that event, and is named below the totals.
 - All times are shown at the offset of the earliest event, even after the clocks change.
+- A tab, another control character or a text direction override in a title is printed as `�`.
 - Times are read to the microsecond. Fractions of a second are shown only if the report needs them.
 - A leap second (`23:59:60`) takes no time: its events all happen as the next second begins.
