@@ -1,23 +1,12 @@
 # Notes
 
 ## Open questions about the spec
-- **How brief is a brief dip?** The spec gives no length. Here it is up to 5 seconds, and `--dip`
-  changes that. After a longer gap, the rest of the track is a second play.
-- **How low is a closed fader?** Only level 0 is closed, so a very quiet track is still reported.
-- **What do the station's logs look like?** The spec gives no formats, so the program has its own,
-  and real logs have to be converted to them.
-- **Should a silence name previews and idle mics?** It names every running source, since the logs
-  can't tell a preview from a forgotten fader. So a previewed title can appear in a silence's line,
-  even from a player that only feeds headphones, and mics that are always on appear in every one.
-  Naming only players that are wired to the stream would be shorter, but could hide a real cause.
 - **Can a log be newest first, or sorted as text?** Events at the same time apply in the order of
   their lines. In such a log, `stop` and then `play B` within one timestamp are swapped, and B is
   lost with no warning. The program could refuse that pair, but would then refuse a real false start.
 - **Should a hole in the logs be noticed?** Each part stays as it was until its next event. If a
   day's log or a `stop` is missing, a track can be reported as playing for hours. An event that has
   run into the end of a comment is lost in the same way. A limit on a play's length would catch some.
-- **Should times follow the clocks when they change?** They keep the offset in the heading, so a
-  report that begins in winter shows summer's plays an hour early. Each row could give its own.
 
 ## Rules that must always hold
 1. A track counts only while it is playing and an open path connects it to the stream. A preview in
@@ -26,11 +15,16 @@
 3. Tracks that overlap each keep all of their audible seconds.
 4. Total airtime counts each second once: music, talk and silence add up to the time that the logs
    cover.
-5. Every silence is listed, and names the closed faders or switches behind it. An open one is never
-   blamed.
+5. Every silence is listed. It names every playing track and every mic that one move would put on
+   air, with the closed faders or switches that block each. An open one is never blamed.
 6. A line that can't be understood stops the report. It is never skipped.
 
 ## Other rules
+- Wiring and logs are in the program's own formats, which README.md gives. Others have to be
+  converted.
+- Only level 0 is closed, so a very quiet track is still reported.
+- A brief dip is up to 5 seconds, unless `--dip` says otherwise. After a longer gap, the rest of the
+  track is a second play.
 - A gap is a dip whatever caused it: a fader, a switch or a pause.
 - Every `play` event is a new play, even of the same title. A track that is never heard isn't listed.
 - Events at the same instant take effect together. If several are about one part, they apply in the
@@ -43,13 +37,18 @@
   (a time, a part and what it did), as when a line break is lost.
 - Every silence is listed, however short, and gets another line whenever its cause changes. That
   includes starting a cut-off title again, though both lines then read the same.
-- A silence names each running source and what blocks it. If the source has several routes, only
-  those with the fewest closed faders and switches are blamed.
-- A fader or a switch that has had no event is blamed as "not logged yet".
+- A silence names every playing track, preview or not, however much blocks it. It names every mic
+  that's on, unless the mic is idle: it's wired to the stream, but even its least blocked route has
+  two or more faders or switches in the way.
+- An idle mic is no cause, so nothing that it, its faders or its switches do splits a silence for
+  its sake while it stays idle.
+- If a source has several routes, only those with the fewest closed faders and switches are blamed.
+- A fader or a switch that has had no event is in the way, and is blamed as "not logged yet".
 - A mic that is on air counts as talk, since logs can't show whether anyone spoke.
 - A talk-over lasts through a change of track, and ends when the mics change or the music stops.
 - What is on air at the last event counts up to that event, and is named below the totals.
-- All times are shown at the offset of the earliest event, even after the clocks change.
+- A report keeps the one offset in its heading, which is the earliest event's, even after the clocks
+  change.
 - A tab, another control character or a text direction override in a title is printed as `�`.
 - Times are read to the microsecond. Fractions of a second are shown only if the report needs them.
 - A leap second (`23:59:60`) takes no time: its events all happen as the next second begins.
