@@ -30,6 +30,11 @@ A track that drops out for up to 5 seconds stays one play, and the lost seconds 
 change that limit, add an option such as `--dip 10s`. The exit code is 1 for a mistake in the input,
 and 2 for a wrong option, a file that can't be read or output that can't be written.
 
+A silence names every playing track, even a preview, and every mic that one move of a fader or a
+switch would put on air, with what blocks each. It also names a live mic that isn't wired to the
+stream. Other mics are taken to be idle, so a presenter who talks behind two closed controls isn't
+named.
+
 ## The wiring
 Each line is `KIND NAME -> NAME, NAME, ...`, which declares a part and the parts that it feeds. A
 name is one word. `stream` is built in, and a dead end such as headphones has no arrow. Loops are

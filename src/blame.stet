@@ -43,29 +43,46 @@ spec fn are_blockers_of(
   }
 }
 
-// Every playing player and live mic is listed with its blockers, and nothing else is.
+// The source is wired to the stream, but every route has two or more things in its way.
+spec fn is_far_from_air(station: Wiring, states: [State], source: PartId) -> Bool {
+  (any route: Path { is_route(station, source, stream, route.wires) }) and every route: Path {
+    if is_route(station, source, stream, route.wires) {
+      obstacles(station, states, route.wires) >= 2
+    }
+  }
+}
+
+spec fn is_cause(station: Wiring, states: [State], source: PartId) -> Bool {
+  state = states.get(source) else return false
+  state is :playing(_) or (state is :on and not is_far_from_air(station, states, source))
+}
+
+// Every cause is listed with its blockers, and nothing else is.
 pub spec fn explains_silence(station: Wiring, states: [State], cut_off: [CutOff]) -> Bool {
-  (every source, state in states {
-    if state is :playing(_) | :on {
+  (every source in 0..states.size {
+    if is_cause(station, states, source) {
       any listed in cut_off { listed.source == source }
     }
   })
     and every listed in cut_off {
       states.get(listed.source) == listed.state
-        and listed.state is :playing(_) | :on
+        and is_cause(station, states, listed.source)
         and are_blockers_of(station, states, listed.source, listed.blockers)
     }
 }
 
-// Lists the playing players and the live mics. Call it only during a silence.
+// Lists the playing players, and the live mics that aren't idle. Call it only during a silence.
 pub fn cut_off_sources(station: Wiring, states: [State]) -> List<CutOff> {
   require states.size == station.parts.size
   claim explains_silence(station, states, result)
 
+  to_stream = routes.fewest_obstacles(station, states, stream, :upstream)
   var cut_off = List<CutOff>()
   for source, state in states {
-    if state is :playing(_) | :on {
-      cut_off.push(CutOff { source, state, blockers: blockers(station, states, source) })
+    // Studio mics stay on all day, so one that's more than a move from air explains nothing.
+    is_idle_mic = state is :on and to_stream[source] is some(fewest) and fewest >= 2
+    if state is :playing(_) | :on and not is_idle_mic {
+      cut_off.push(CutOff { source, state, blockers: blockers(station, states, source, to_stream) })
     }
   }
 
@@ -74,8 +91,12 @@ pub fn cut_off_sources(station: Wiring, states: [State]) -> List<CutOff> {
 
 // Of the source's routes to the stream, those with the fewest things in the way are the ones that
 // somebody most likely meant to use. This returns what blocks them, nearest to the source first.
-fn blockers(station: Wiring, states: [State], source: PartId) -> List<Blocker> {
-  require states.size == station.parts.size, source < states.size
+fn blockers(station: Wiring, states: [State], source: PartId, to_stream: [Size?]) -> List<Blocker> {
+  require states.size == station.parts.size, source < states.size, to_stream.size == states.size
+  proved require every part, fewest in to_stream {
+    is_fewest(station, states, part, stream, fewest)
+  }
+
   claim are_blockers_of(station, states, source, result)
 
   // An open fader is never blamed, and what's said of a blocker is how it was really set.
@@ -102,7 +123,6 @@ fn blockers(station: Wiring, states: [State], source: PartId) -> List<Blocker> {
   }
 
   from_source = routes.fewest_obstacles(station, states, source, :downstream)
-  to_stream = routes.fewest_obstacles(station, states, stream, :upstream)
   fewest = from_source[stream] else return []
 
   var found = List<Blocker>()

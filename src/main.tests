@@ -115,6 +115,127 @@ test "a silence can be the wiring's fault" with scenarios {
   })
 }
 
+test "a mic is a cause of silence only while one move would put it on air" with scenarios {
+  with_tool(() => {
+    write_file(
+      "station.txt",
+      """
+        player auto -> on-air
+        player cd -> cd-f, phones
+        mic host-a -> host-a-f
+        mic host-b -> host-b-f
+        fader cd-f -> studio-a
+        fader host-a-f -> studio-a
+        fader host-b-f -> studio-b
+        mixer phones
+        mixer studio-a -> on-air
+        mixer studio-b -> on-air
+        switch on-air -> stream
+        """,
+    )
+    write_file(
+      "all.log",
+      """
+        2027-01-07T07:55:00Z on-air select auto
+        2027-01-07T07:55:00Z cd-f level 0
+        2027-01-07T07:55:00Z host-a-f level 0
+        2027-01-07T07:55:00Z host-b-f level 0
+        2027-01-07T07:55:00Z host-a on
+        2027-01-07T07:55:00Z host-b on
+        2027-01-07T07:55:00Z auto play A
+        2027-01-07T07:59:00Z auto stop
+        2027-01-07T07:59:10Z host-b off
+        2027-01-07T07:59:20Z host-b on
+        2027-01-07T07:59:30Z on-air select studio-a
+        2027-01-07T07:59:40Z host-b-f level 75
+        2027-01-07T07:59:50Z on-air select studio-b
+        2027-01-07T08:01:00Z host-b-f level 0
+        """,
+    )
+    expect run_command("station.txt all.log") == CommandResult {
+      stdout: """
+        As aired from 2027-01-07 07:55:00 to 2027-01-07 08:01:00 (UTC+00:00)
+
+        START                END       LENGTH  WHAT     DETAILS
+        2027-01-07 07:55:00  07:59:00    4:00  music    A [auto]
+        2027-01-07 07:59:00  07:59:30    0:30  silence  no track playing
+        2027-01-07 07:59:30  07:59:40    0:10  silence  no track playing; fader host-a-f closed, cutting off mic host-a
+        2027-01-07 07:59:40  07:59:50    0:10  silence  no track playing; fader host-a-f closed, cutting off mic host-a; switch on-air set to studio-a, cutting off mic host-b
+        2027-01-07 07:59:50  08:01:00    1:10  talk     host-b
+
+        Music (1 play)             4:00
+          with tracks overlapping  0:00
+          with talk over it        0:00
+        Talk without music         1:10
+        Total airtime              5:10
+        Silence                    0:50
+
+        """,
+    }
+  })
+}
+
+test "two controls in a row hide a mic, but not a track, and two side by side hide nothing"
+    with scenarios {
+  with_tool(() => {
+    write_file(
+      "station.txt",
+      """
+        player cd -> cd-f
+        player cue -> phones
+        mic host -> main-f, spare-f
+        mic guest -> guest-f
+        mic talkback -> phones
+        fader cd-f -> master
+        fader guest-f -> master
+        fader master -> stream
+        fader main-f -> stream
+        fader spare-f -> stream
+        mixer phones
+        """,
+    )
+    write_file(
+      "all.log",
+      """
+        2027-01-07T20:00:00Z cd-f level 0
+        2027-01-07T20:00:00Z master level 0
+        2027-01-07T20:00:00Z main-f level 0
+        2027-01-07T20:00:00Z spare-f level 0
+        2027-01-07T20:00:00Z guest on
+        2027-01-07T20:00:00Z cd play A
+        2027-01-07T20:00:10Z cd stop
+        2027-01-07T20:00:10Z host on
+        2027-01-07T20:00:20Z host off
+        2027-01-07T20:00:20Z talkback on
+        2027-01-07T20:00:20Z cue play B
+        2027-01-07T20:00:30Z talkback off
+        2027-01-07T20:00:30Z cue stop
+        2027-01-07T20:00:30Z master level 80
+        2027-01-07T20:00:40Z guest off
+        """,
+    )
+    expect run_command("station.txt all.log") == CommandResult {
+      stdout: """
+        As aired from 2027-01-07 20:00:00 to 2027-01-07 20:00:40 (UTC+00:00)
+
+        START                END       LENGTH  WHAT     DETAILS
+        2027-01-07 20:00:00  20:00:10    0:10  silence  fader cd-f closed and fader master closed, cutting off A [cd]
+        2027-01-07 20:00:10  20:00:20    0:10  silence  no track playing; fader main-f closed and fader spare-f closed, cutting off mic host
+        2027-01-07 20:00:20  20:00:30    0:10  silence  B [cue] isn't wired to the stream; mic talkback isn't wired to the stream
+        2027-01-07 20:00:30  20:00:40    0:10  silence  no track playing; fader guest-f not logged yet, cutting off mic guest
+
+        Music (0 plays)            0:00
+          with tracks overlapping  0:00
+          with talk over it        0:00
+        Talk without music         0:00
+        Total airtime              0:00
+        Silence                    0:40
+
+        """,
+    }
+  })
+}
+
 fn refusal(exit_code: u8, message: Str) -> CommandResult {
   CommandResult { exit_code, stderr: "aired: {message}\n" }
 }

@@ -82,7 +82,7 @@ fn Evening.routes(self, start: Text, visited: List<Text>) -> List<List<Int>> {
   routes
 }
 
-// What was heard from one instant to the next. `cut_off` is the sources that weren't.
+// What was heard from one instant to the next. `cut_off` is the sources that a silence names.
 data Slot {
   start: Int,
   end: Int,
@@ -102,6 +102,7 @@ fn Evening.listen(self, start: Int, end: Int) -> Slot {
     blocked =
       @routes(part, []).map(route => route.filter(at => @obstacle(@cables[at], start) is not none))
     fewest = blocked.map(route => route.size).min()
+    if not is_player and fewest is some(count) and count >= 2 { continue }
     if fewest != 0 { heard.cut_off.push(source) }
     if fewest is none {
       heard.reasons.push("{source.name} isn't wired to the stream")

@@ -51,6 +51,17 @@ test "a silence names every source that was cut off" {
   ]
 }
 
+test "an idle mic splits no silence, and doesn't make the report show fractions" {
+  expect silences_in([
+    "0 studio select robot",
+    "1.5 host on",
+    "2.5 host-fader level 0",
+    "3.5 host off",
+    "4.5 host on",
+    "9 host off",
+  ]) == ["0:09 no track playing"]
+}
+
 test "a closed fader isn't a silence while something else is on air" {
   expect silences_in(["0 guest on", "1 cd play A", "9 guest off"]).is_empty()
 }
