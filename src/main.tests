@@ -236,6 +236,40 @@ test "two controls in a row hide a mic, but not a track, and two side by side hi
   })
 }
 
+test "it warns of the track that a newest-first log loses" with scenarios {
+  with_tool(() => {
+    write_file("station.txt", "player p -> stream")
+    write_file(
+      "players.log",
+      """
+        2027-01-07T20:06:00Z p stop
+        2027-01-07T20:03:00Z p play B
+        2027-01-07T20:03:00Z p stop
+        2027-01-07T20:00:00Z p play A
+        """,
+    )
+    expect run_command("station.txt players.log") == CommandResult {
+      stdout: """
+        As aired from 2027-01-07 20:00:00 to 2027-01-07 20:06:00 (UTC+00:00)
+
+        START                END       LENGTH  WHAT     DETAILS
+        2027-01-07 20:00:00  20:03:00    3:00  music    A [p]
+        2027-01-07 20:03:00  20:06:00    3:00  silence  no track playing
+
+        Music (1 play)             3:00
+          with tracks overlapping  0:00
+          with talk over it        0:00
+        Talk without music         0:00
+        Total airtime              3:00
+        Silence                    3:00
+
+        Check players.log, line 2: B [p] was started and stopped at the same time
+
+        """,
+    }
+  })
+}
+
 fn refusal(exit_code: u8, message: Str) -> CommandResult {
   CommandResult { exit_code, stderr: "aired: {message}\n" }
 }
