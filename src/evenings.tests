@@ -71,6 +71,20 @@ pub fn random_evening(edit rng: random.Rng, tick: Tick, dip: Int) -> Evening {
   evening
 }
 
+// The players do a lot at each of a few instants, so their events meet in every order.
+pub fn crowded_evening(edit rng: random.Rng, tick: Tick) -> Evening {
+  var at = 20 * 3600 * model.second
+  var evening = Evening { parts: sources + others, cables: random_cables(edit rng), entries: [] }
+  while evening.entries.size < 40 {
+    part = pick(edit rng, ["p1", "p1", "p2", "p2", pick(edit rng, evening.parts)])
+    (verb, value) = evening.random_action(edit rng, part) else continue
+    evening.entries.push(Entry { at, offset: pick(edit rng, offsets), part, verb, value })
+    if rng.below(8) == 0 { at += tick.micros }
+  }
+
+  evening
+}
+
 // Deals the entries out among up to four logs, and shuffles each.
 pub fn random_logs(edit rng: random.Rng, entries: [Entry]) -> List<List<Entry>> {
   var logs = List.filled(1 + rng.below(4), List<Entry>())

@@ -315,8 +315,7 @@ test "shuffled logs give the report of a plain model" (seed: Int, tick: Tick) wi
   shuffled = evenings.random_logs(edit rng, drawn.entries)
 
   // Shuffling changes the order of events at one instant, and so what they mean.
-  order = model.order_of(shuffled)
-  evening = Evening { ..drawn, entries: order.map(((log, line)) => shuffled[log][line]) }
+  evening = Evening { ..drawn, entries: model.merged(shuffled) }
 
   with_tool(() => {
     write_file("station", evenings.wiring_file(evening))
@@ -328,8 +327,8 @@ test "shuffled logs give the report of a plain model" (seed: Int, tick: Tick) wi
 
     outcome = run_command(arguments)
     if evening.first_mistake() is some(at) {
-      (log, line) = order[at]
-      expect outcome == refusal(1, "log{log}: line {line + 1}: this player has no track to resume")
+      (log, line) = (evening.entries[at].log, evening.entries[at].line)
+      expect outcome == refusal(1, "log{log}: line {line}: this player has no track to resume")
     } else {
       expect (outcome.exit_code, outcome.stderr) == (0, "")
       expect evenings.single_spaced(outcome.stdout) == evening.report(dip)

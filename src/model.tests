@@ -7,20 +7,29 @@ pub const second = 1_000_000
 pub data Cable { source: Text, target: Text }
 
 // The first letter of a part's name gives its kind: player, voice (a mic), fader, mixer or switch.
-pub data Entry { at: Int, offset: Int, part: Text, verb: Text, value: Text = "" }
+pub data Entry {
+  at: Int,
+  offset: Int,
+  part: Text,
+  verb: Text,
+  value: Text = "",
+  log: Int = 0,
+  line: Int = 0,
+}
 
 // The entries are in the order that they take effect.
 pub data Evening { parts: List<Text>, cables: List<Cable>, entries: List<Entry> }
 
-// Puts the entries of some logs in the order that they take effect, each as its log and its line.
-pub fn order_of(logs: [List<Entry>]) -> List<(Int, Int)> {
+// Puts the entries of some logs in the order that they take effect, and gives each its log and its
+// line. The logs are called log0, log1 and so on.
+pub fn merged(logs: [List<Entry>]) -> List<Entry> {
   var keys = List<(Int, Int, Int, Int)>()
   for log, entries in logs {
     began = entries.map(entry => entry.at).min() else continue
     for line, entry in entries { keys.push((entry.at, began, log, line)) }
   }
 
-  keys.sorted().map(((_, _, log, line)) => (log, line))
+  keys.sorted().map(((_, _, log, line)) => Entry { ..logs[log][line], log, line: line + 1 })
 }
 
 // Whether a player has anything to resume after these entries.
@@ -220,6 +229,24 @@ fn places_needed(slots: [Slot], start: Int, end: Int) -> Int {
   if changes.all(at => at % 1000 == 0) { 3 } else { 6 }
 }
 
+// A warning for each `stop` that ends a track at the time of its `play`.
+fn Evening.false_starts(self) -> List<Text> {
+  var warnings = List<Text>()
+  for at, stop in @entries {
+    if stop.verb != "stop" or not has_track(@entries[..at], stop.part) { continue }
+    play = @entries[..at].last_where(entry => entry.part == stop.part and entry.verb == "play")
+      else panic("the player has a track")
+    if play.at == stop.at {
+      place = "log{play.log}, line {play.line}"
+      warnings.push(
+        "Check {place}: {play.value} [{play.part}] was started and stopped at the same time"
+      )
+    }
+  }
+
+  warnings
+}
+
 // The lines of the report, with single spaces.
 pub fn Evening.report(self, dip: Int) -> List<Text> {
   var instants = @entries.map(entry => entry.at)
@@ -255,5 +282,5 @@ pub fn Evening.report(self, dip: Int) -> List<Text> {
 
   last = @listen(end, end)
   names = last.tracks.map(track => track.name) + last.mics
-  lines + names.map(name => "Still on air when the logs end: {name}")
+  lines + names.map(name => "Still on air when the logs end: {name}") + @false_starts()
 }

@@ -2,6 +2,7 @@ import random
 import ./evenings { Tick }
 import ./helpers { broadcast_of, test_station }
 import ./logs
+import ./model { Evening }
 
 // Returns each silence's length and reasons.
 fn silences_in(events: [Str]) -> List<Text> {
@@ -66,19 +67,27 @@ test "a closed fader isn't a silence while something else is on air" {
   expect silences_in(["0 guest on", "1 cd play A", "9 guest off"]).is_empty()
 }
 
-test "the whole report matches a plain model" (seed: Int, tick: Tick) {
-  var rng = random.new(seed)
-  dip = evenings.random_dip(edit rng, tick)
-  evening = evenings.random_evening(edit rng, tick, dip)
-
+fn expect_report_of_model(drawn: Evening, dip: Int) {
   // Each part has a log of its own.
+  by_part = drawn.parts.map(part => drawn.entries.filter(entry => entry.part == part))
+  evening = Evening { ..drawn, entries: model.merged(by_part) }
   station = wiring.parse(evenings.wiring_file(evening))
-  parsed = evening.parts.map(part => {
-    logs.parse(station, evenings.log_file(evening.entries.filter(entry => entry.part == part)), 0)
-  })
+  parsed =
+    List.filled_by(by_part.size, log => logs.parse(station, evenings.log_file(by_part[log]), log))
 
   broadcast = replay.run(station, logs.merge(parsed))
   aired = plays.find(broadcast.timeline, dip * 1us)
   printed = write(station, broadcast, aired, evening.entries[0].offset)
   expect evenings.single_spaced(printed) == evening.report(dip)
+}
+
+test "the whole report matches a plain model" (seed: Int, tick: Tick) {
+  var rng = random.new(seed)
+  dip = evenings.random_dip(edit rng, tick)
+  expect_report_of_model(evenings.random_evening(edit rng, tick, dip), dip)
+}
+
+test "however players' events tie, just the false starts get warnings" (seed: Int, tick: Tick) {
+  var rng = random.new(seed)
+  expect_report_of_model(evenings.crowded_evening(edit rng, tick), 0)
 }
