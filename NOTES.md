@@ -1,9 +1,6 @@
 # Notes
 
 ## Open questions about the spec
-- **Can a log be newest first, or sorted as text?** Events at the same time apply in the order of
-  their lines. In such a log, `stop` and then `play B` within one timestamp are swapped, and B is
-  lost with no warning. The program could refuse that pair, but would then refuse a real false start.
 - **Should a hole in the logs be noticed?** Each part stays as it was until its next event. If a
   day's log or a `stop` is missing, a track can be reported as playing for hours. An event that has
   run into the end of a comment is lost in the same way. A limit on a play's length would catch some.
@@ -18,6 +15,8 @@
 5. Every silence is listed. It names every playing track and every mic that one move would put on
    air, with the closed faders or switches that block each. An open one is never blamed.
 6. A line that can't be understood stops the report. It is never skipped.
+7. No track is started and stopped at the same time without a warning, and no warning changes a row
+   or a total.
 
 ## Other rules
 - Wiring and logs are in the program's own formats, which README.md gives. Others have to be
@@ -30,6 +29,9 @@
 - Events at the same instant take effect together. If several are about one part, they apply in the
   order of their lines, and of two logs, the one that began earlier goes first. If the logs began
   together too, the command line's order decides.
+- A `stop` that ends a track, playing or paused, at the time of its `play` gets a warning, on air
+  or not. A track that another `play` replaces gets none.
+- Warnings come last, after one blank line, in the order that their stops take effect.
 - `pause` or `stop` on an idle player does nothing. `resume` on a player with no paused or playing
   track is a mistake, since the report couldn't say what was played.
 - Logs with no events at all are a mistake.
@@ -49,6 +51,7 @@
 - What is on air at the last event counts up to that event, and is named below the totals.
 - A report keeps the one offset in its heading, which is the earliest event's, even after the clocks
   change.
-- A tab, another control character or a text direction override in a title is printed as `�`.
+- A tab, another control character or a text direction override in a title or a log's name is
+  printed as `�`.
 - Times are read to the microsecond. Fractions of a second are shown only if the report needs them.
 - A leap second (`23:59:60`) takes no time: its events all happen as the next second begins.

@@ -57,6 +57,21 @@ nothing. In all files, blank lines and lines that begin with `#` are ignored.
 So begin the logs with how everything was set, even a fader that never moves. The report runs from
 the first event to the last. [NOTES.md](NOTES.md) has the finer rules.
 
+## Warnings
+The report ends with a warning wherever the logs look doubtful. These are only hints: they change no
+row and no total, and the exit code stays 0.
+
+```text
+Check players.log, line 2: B [p] was started and stopped at the same time
+```
+
+This gives the line of the `play`. It may be a real false start. But in a log that's newest first,
+or was joined with `sort`, the last track's `stop` can come after the next one's `play`, and then
+that track is missing from the report.
+
+Other events that were swapped get no warning, such as two fader levels or two `play`s that have the
+same time.
+
 ## What's proved, and what's tested
 The proofs start from the wiring and the events as they were read, and end at the report's rows.
 Proved, for any station and any logs, to the microsecond:

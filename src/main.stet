@@ -49,7 +49,7 @@ fn playlist(options: Options) -> Text {
   }
 
   // The plays that are reported are just those that the merged logs put on air.
-  claim before report.write(station, broadcast, aired, _) {
+  claim before report.write(station, broadcast, aired, _, _) {
     (last wiring.parse returned wired and wired == station)
       and last logs.merge returned events
       and is_replay(station, events, broadcast)
@@ -86,7 +86,8 @@ fn playlist(options: Options) -> Text {
 
   aired = plays.find(broadcast.timeline, options.longest_dip)
   proof plays_follow_the_logs(station, events, broadcast, options.longest_dip, aired)
-  report.write(station, broadcast, aired, events[0].offset)
+  log_names: List<Text> = options.log_files.map(file => file.text())
+  report.write(station, broadcast, aired, events[0].offset, log_names)
 }
 
 fn main() -> u8 {

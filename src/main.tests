@@ -270,6 +270,71 @@ test "it warns of the track that a newest-first log loses" with scenarios {
   })
 }
 
+test "a false start is found off air, paused or across logs, but not if it's replaced"
+    with scenarios {
+  with_tool(() => {
+    write_file(
+      "station.txt",
+      """
+        player cd -> stream
+        player deck -> deck-f
+        fader deck-f -> stream
+        """,
+    )
+    write_file(
+      "logs/players.log",
+      """
+        # Thursday
+        2027-01-07T20:00:00Z deck-f level 0
+        2027-01-07T20:00:00Z cd play A
+
+        2027-01-07T20:01:00Z deck play Cued
+        2027-01-07T20:01:00Z deck pause
+        2027-01-07T20:01:30Z deck stop
+        2027-01-07T20:02:00Z deck play First
+        2027-01-07T20:02:00Z deck play Second
+        2027-01-07T20:02:00Z deck pause
+        2027-01-07T20:02:00Z deck stop
+        2027-01-07T20:02:00Z deck stop
+        2027-01-07T20:03:00Z cd stop
+        2027-01-07T20:03:00Z cd play B
+        2027-01-07T20:04:00Z deck play Third
+        2027-01-07T20:06:00Z cd stop
+        """,
+    )
+    write_file("remote.log", "2027-01-07T21:04:00+01:00 deck stop")
+    expect run_command("station.txt logs/players.log remote.log") == CommandResult {
+      stdout: """
+        As aired from 2027-01-07 20:00:00 to 2027-01-07 20:06:00 (UTC+00:00)
+
+        START                END       LENGTH  WHAT   DETAILS
+        2027-01-07 20:00:00  20:03:00    3:00  music  A [cd]
+        2027-01-07 20:03:00  20:06:00    3:00  music  B [cd]
+
+        Music (2 plays)            6:00
+          with tracks overlapping  0:00
+          with talk over it        0:00
+        Talk without music         0:00
+        Total airtime              6:00
+        Silence                    0:00
+
+        Check logs/players.log, line 9: Second [deck] was started and stopped at the same time
+        Check logs/players.log, line 15: Third [deck] was started and stopped at the same time
+
+        """,
+    }
+  })
+}
+
+test "neither a title nor a log's name can control the terminal from a warning" with scenarios {
+  with_tool(() => {
+    write_file("a\u{1b}c", "2027-01-07T19:00:00Z cd play A\u{1b}[2J\n2027-01-07T19:00:00Z cd stop")
+    expect run_command("station ./a\u{1b}c").stdout.ends_with(
+      "\n\nCheck ./a\u{fffd}c, line 1: A\u{fffd}[2J [cd] was started and stopped at the same time\n"
+    )
+  })
+}
+
 fn refusal(exit_code: u8, message: Str) -> CommandResult {
   CommandResult { exit_code, stderr: "aired: {message}\n" }
 }

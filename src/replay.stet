@@ -7,12 +7,14 @@ import ./sound { Sound, is_sound_of }
 import ./timeline { Timeline }
 import ./wiring { PartId, Wiring }
 
-pub data Track { title: Text, player: PartId }
+// `started` and `origin` are those of its `play` event.
+pub data Track { title: Text, player: PartId, started: Moment, origin: Origin }
 
 pub data Broadcast {
   tracks: List<Track>,  // Indexed by TrackId. It has previews too.
   timeline: Timeline,
-  last_sound: Sound,  // What was still on air after the last event.
+  last_sound: Sound,            // What was still on air after the last event.
+  false_starts: List<TrackId>,  // Stopped at the time of their `play`, in the order of the stops.
 }
 
 pub data NoEvents {}
@@ -54,10 +56,25 @@ pub spec fn resumes_nothing(events: [Event], at: Int) -> Bool {
     and state_after(events[..at], events[at].part) is not :playing(_) | :paused(_)
 }
 
-// Each track has the title and the player of the event that started it.
+// The track that this event ends, if it's a `stop` that has the same time as the track's `play`.
+spec fn false_start_at(events: [Event], at: Int) -> TrackId? {
+  stop = try events.get(at)
+  :playing(track) | :paused(track) = state_after(events[..at], stop.part) else return none
+  play = try starts(events[..at]).get(track)
+  if stop.action is :set(:stopped) and stop.at == play.at { track } else { none }
+}
+
+pub spec fn false_starts_in(events: [Event]) -> [TrackId] {
+  range_list(0, events.size).filter_map(at => false_start_at(events, at))
+}
+
+// Each track has the title, the player, the time and the origin of the event that started it.
 pub spec fn are_tracks_of(events: [Event], tracks: [Track]) -> Bool {
   tracks.size == starts(events).size and every id, start in starts(events) {
-    start.action == :play(tracks[id].title) and start.part == tracks[id].player
+    start.action == :play(tracks[id].title)
+      and start.part == tracks[id].player
+      and start.at == tracks[id].started
+      and start.origin == tracks[id].origin
   }
 }
 
@@ -74,6 +91,7 @@ pub spec fn is_replay(station: Wiring, events: [Event], broadcast: Broadcast) ->
       broadcast.last_sound,
     )
     and are_tracks_of(events, broadcast.tracks)
+    and broadcast.false_starts == false_starts_in(events)
 }
 
 pub spec fn holds_what_was_heard(station: Wiring, events: [Event], timeline: Timeline) -> Bool {
@@ -85,7 +103,7 @@ pub spec fn holds_what_was_heard(station: Wiring, events: [Event], timeline: Tim
 fn next_state(state: State, event: Event, edit tracks: List<Track>) -> State {
   match event.action {
     :play(title) => {
-      tracks.push(Track { title, player: event.part })
+      tracks.push(Track { title, player: event.part, started: event.at, origin: event.origin })
       :playing(tracks.size - 1)
     }
     :pause => if state is :playing(track) { :paused(track) } else { state }
@@ -109,7 +127,7 @@ pub fn run(station: Wiring, events: [Event]) -> Broadcast {
   proof neighbors_in_order(events)
   first = events.first() else fail NoEvents {}
   var states = List.filled(station.parts.size, State.unlogged)
-  var tracks = List<Track>(), timeline = Timeline(first.at)
+  var tracks = List<Track>(), false_starts = List<TrackId>(), timeline = Timeline(first.at)
   for at, event in events {
     invariant are_tracks_of(events[..at], tracks)
     invariant timeline.start == first.at and timeline.end == events[max(at - 1, 0)].at
@@ -122,11 +140,17 @@ pub fn run(station: Wiring, events: [Event]) -> Broadcast {
 
     if event.at > timeline.end { timeline.extend(event.at, sound.of(station, states)) }
 
+    if event.action is :set(:stopped)
+        and states[event.part] is :playing(track) | :paused(track)
+        and tracks[track].started == event.at {
+      false_starts.push(track)
+    }
+
     states[event.part] = next_state(states[event.part], event, edit tracks)
     prove every part in 0..states.size { states[part] == state_after(events[..at + 1], part) } by {
       one_more_event(events[..at], event, part)
     }
   }
 
-  Broadcast { tracks, timeline, last_sound: sound.of(station, states) }
+  Broadcast { tracks, timeline, last_sound: sound.of(station, states), false_starts }
 }

@@ -63,6 +63,17 @@ test "what is on air at the last event is kept" {
   expect broadcast_of(["0 cd-fader level 80", "5 cd play A"]).last_sound.tracks == [0]
 }
 
+test "false starts are in the order of their stops, and a microsecond's play isn't one" {
+  expect broadcast_of([
+    "5 cd play A",
+    "5 deck play B",
+    "5 robot play C",
+    "5 deck stop",
+    "5 cd stop",
+    "5.000001 robot stop",
+  ]).false_starts == [1, 0]
+}
+
 test "a player can't resume an unknown track" {
   expect heard(["1 cd resume"]) fails NothingToResume { origin: Origin { log: 0, line: 2 } }
   expect heard(["1 cd play A", "2 cd stop", "3 cd resume"]) fails NothingToResume { .. }

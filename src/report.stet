@@ -11,7 +11,12 @@ import ./talk { Talk }
 import ./timeline { Span, Stretch }
 import ./wiring { PartId, Wiring }
 
-type Report { station: read Wiring, broadcast: read Broadcast, notation: Notation }
+type Report {
+  station: read Wiring,
+  broadcast: read Broadcast,
+  log_names: [Text],
+  notation: Notation,
+}
 
 type Row { span: Span, length: Duration, what: Text, details: Text }
 
@@ -173,17 +178,37 @@ fn Report.still_on_air(self) -> Text {
   unicode.format_table(names.map(name => ["Still on air when the logs end: {name}"]), [])
 }
 
-pub fn write(station: Wiring, broadcast: Broadcast, aired: [Play], offset: time.Offset) -> Text {
+// It may be real, or a log that's out of order may have swapped a `stop` with the next `play`.
+fn Report.false_start_warning(self, track: TrackId) -> Text {
+  origin = @broadcast.tracks[track].origin
+  place = "{@log_names[origin.log]}, line {origin.line}"
+  "Check {place}: {@track_name(track)} was started and stopped at the same time"
+}
+
+fn Report.warnings(self) -> Text {
+  warnings = @broadcast.false_starts.map(track => @false_start_warning(track))
+  unicode.format_table(warnings.map(warning => [warning]), [])
+}
+
+// `log_names` is indexed by an Origin's `log`.
+pub fn write(
+  station: Wiring,
+  broadcast: Broadcast,
+  aired: [Play],
+  offset: time.Offset,
+  log_names: [Text],
+) -> Text {
   claim any Report.rows(report, listed) returned _ {
     report.broadcast == broadcast and listed == aired
   }
 
-  report = Report { station, broadcast, notation: Notation(broadcast.timeline, offset) }
+  report = Report { station, broadcast, log_names, notation: Notation(broadcast.timeline, offset) }
   sections: List<Text> = [
     report.heading(),
     report.playlist(aired),
     report.totals(aired),
     report.still_on_air(),
+    report.warnings(),
   ]
   sections.filter(section => not section.is_empty()).join("\n")
 }
