@@ -335,6 +335,46 @@ test "neither a title nor a log's name can control the terminal from a warning" 
   })
 }
 
+test "it warns of the day-long song that a missing log makes" with scenarios {
+  with_tool(() => {
+    write_file("station.txt", "player p -> stream")
+    write_file(
+      "thu.log",
+      """
+        2027-01-07T23:54:00Z p play A
+        2027-01-07T23:57:00Z p play B
+        """,
+    )
+    write_file(
+      "sat.log",
+      """
+        2027-01-09T00:00:00Z p play C
+        2027-01-09T00:04:00Z p stop
+        """,
+    )
+    expect run_command("station.txt thu.log sat.log") == CommandResult {
+      stdout: """
+        As aired from 2027-01-07 23:54:00 to 2027-01-09 00:04:00 (UTC+00:00)
+
+        START                END         LENGTH  WHAT   DETAILS
+        2027-01-07 23:54:00  23:57:00      3:00  music  A [p]
+        2027-01-07 23:57:00  00:00:00  24:03:00  music  B [p]
+        2027-01-09 00:00:00  00:04:00      4:00  music  C [p]
+
+        Music (3 plays)            24:10:00
+          with tracks overlapping      0:00
+          with talk over it            0:00
+        Talk without music             0:00
+        Total airtime              24:10:00
+        Silence                        0:00
+
+        Check for missing events: 24:03:00 of music from 2027-01-07 23:57:00
+
+        """,
+    }
+  })
+}
+
 fn refusal(exit_code: u8, message: Str) -> CommandResult {
   CommandResult { exit_code, stderr: "aired: {message}\n" }
 }
