@@ -71,6 +71,23 @@ pub fn random_evening(edit rng: random.Rng, tick: Tick, dip: Int) -> Evening {
   evening
 }
 
+// Puts some long holes between the entries. Many are an hour long, or a tick more or less.
+pub fn with_holes(edit rng: random.Rng, take evening: Evening, tick: Tick) -> Evening {
+  for _ in 0..8 {
+    first = 1 + rng.below(evening.entries.size - 1)
+    hole = pick(edit rng, [
+      model.hour - tick.micros,
+      model.hour,
+      model.hour + tick.micros,
+      25 * model.hour,
+    ])
+    gap = evening.entries[first].at - evening.entries[first - 1].at
+    for edit entry in evening.entries[first..] { entry.at += hole - gap }
+  }
+
+  evening
+}
+
 // The players do a lot at each of a few instants, so their events meet in every order.
 pub fn crowded_evening(edit rng: random.Rng, tick: Tick) -> Evening {
   var at = 20 * 3600 * model.second

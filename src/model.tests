@@ -3,6 +3,7 @@
 // since 2027-01-07 began in UTC, and offsets are in minutes.
 
 pub const second = 1_000_000
+pub const hour = 3600 * second
 
 pub data Cable { source: Text, target: Text }
 
@@ -143,8 +144,10 @@ fn Style.minutes_and_seconds(self, micros: Int) -> Text {
   if @places == 0 { whole } else { "{whole}.{(micros % second).zero_pad(6)[..@places]}" }
 }
 
-// An evening lasts less than an hour.
-fn Style.length(self, micros: Int) -> Text { @minutes_and_seconds(micros).trim_prefix("0") }
+fn Style.length(self, micros: Int) -> Text {
+  rest = @minutes_and_seconds(micros)
+  if micros < hour { rest.trim_prefix("0") } else { "{micros / hour}:{rest}" }
+}
 
 fn Style.clock(self, at: Int) -> Text {
   local = at + @offset * 60 * second
@@ -160,8 +163,16 @@ pub fn Style.zone(self) -> Text {
   "{sign}{(@offset.abs() / 60).zero_pad(2)}:{(@offset.abs() % 60).zero_pad(2)}"
 }
 
-fn Style.row(self, start: Int, end: Int, length: Int, text: Str) -> Text {
-  "{@date_and_clock(start)} {@clock(end)} {@length(length)} {text}"
+data Row { line: Text, warning: Text? }
+
+// The text's first word is the row's WHAT.
+fn Style.row(self, start: Int, end: Int, length: Int, text: Str) -> Row {
+  (what, _) = text.cut(' ')
+  warning = "Check for missing events: {@length(length)} of {what} from {@date_and_clock(start)}"
+  Row {
+    line: "{@date_and_clock(start)} {@clock(end)} {@length(length)} {text}",
+    warning: if length > hour { warning } else { none },
+  }
 }
 
 fn time_in(slots: [Slot], is_counted: fn(Slot) -> Bool) -> Int {
@@ -169,7 +180,7 @@ fn time_in(slots: [Slot], is_counted: fn(Slot) -> Bool) -> Int {
 }
 
 // The row of the play that begins at `start`, if one does.
-fn Style.play_row(self, slots: [Slot], start: Int, track: Source, dip: Int) -> Text? {
+fn Style.play_row(self, slots: [Slot], start: Int, track: Source, dip: Int) -> Row? {
   heard = slots.filter(slot => slot.tracks.has(track))
   if heard.any(slot => slot.start < start and start - slot.end <= dip) { return none }
   var end = start
@@ -199,7 +210,7 @@ fn Slot.shares_row(self, other: Slot) -> Bool {
 }
 
 // The row of the talk or the silence that begins with this slot, if one does.
-fn Style.other_row(self, slots: [Slot], first: Int) -> Text? {
+fn Style.other_row(self, slots: [Slot], first: Int) -> Row? {
   slot = slots[first]
   label = try slot.label()
   if first > 0 and slots[first - 1].shares_row(slot) { return none }
@@ -259,14 +270,15 @@ pub fn Evening.report(self, dip: Int) -> List<Text> {
     "START END LENGTH WHAT DETAILS",
   ]
 
-  var plays = 0
+  var rows = List<Row>(), plays = 0
   for at, slot in slots {
     play_rows = slot.tracks.filter_map(track => style.play_row(slots, slot.start, track, dip))
     plays += play_rows.size
-    lines += play_rows
-    if style.other_row(slots, at) is some(line) { lines.push(line) }
+    rows += play_rows
+    if style.other_row(slots, at) is some(row) { rows.push(row) }
   }
 
+  lines += rows.map(row => row.line)
   music = time_in(slots, slot => not slot.tracks.is_empty())
   overlap = time_in(slots, slot => slot.tracks.size > 1)
   talk_over = time_in(slots, slot => not slot.tracks.is_empty() and not slot.mics.is_empty())
@@ -282,5 +294,6 @@ pub fn Evening.report(self, dip: Int) -> List<Text> {
 
   last = @listen(end, end)
   names = last.tracks.map(track => track.name) + last.mics
-  lines + names.map(name => "Still on air when the logs end: {name}") + @false_starts()
+  lines += names.map(name => "Still on air when the logs end: {name}")
+  lines + @false_starts() + rows.filter_map(row => row.warning)
 }

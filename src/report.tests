@@ -92,3 +92,10 @@ test "however players' events tie, just the false starts get warnings" (seed: In
   var rng = random.new(seed)
   expect_report_of_model(evenings.crowded_evening(edit rng, tick), 0)
 }
+
+test "wherever logs have holes, just the rows over an hour get warnings" (seed: Int, tick: Tick) {
+  var rng = random.new(seed)
+  dip = evenings.random_dip(edit rng, tick)
+  evening = evenings.random_evening(edit rng, tick, dip)
+  expect_report_of_model(evenings.with_holes(edit rng, evening, tick), dip)
+}
