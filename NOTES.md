@@ -1,9 +1,7 @@
 # Notes
 
 ## Open questions about the spec
-- **Should a hole in the logs be noticed?** Each part stays as it was until its next event. If a
-  day's log or a `stop` is missing, a track can be reported as playing for hours. An event that has
-  run into the end of a comment is lost in the same way. A limit on a play's length would catch some.
+None.
 
 ## Rules that must always hold
 1. A track counts only while it is playing and an open path connects it to the stream. A preview in
@@ -31,7 +29,10 @@
   together too, the command line's order decides.
 - A `stop` that ends a track, playing or paused, at the time of its `play` gets a warning, on air
   or not. A track that another `play` replaces gets none.
-- Warnings come last, after one blank line, in the order that their stops take effect.
+- A row of any kind gets a warning if its LENGTH, which leaves out dips, is more than one hour.
+- Warnings come last, after one blank line. False starts go first, in the order that their stops
+  take effect, and then long rows, in the order of the rows.
+- Each part stays as it was until its next event, however long that is.
 - `pause` or `stop` on an idle player does nothing. `resume` on a player with no paused or playing
   track is a mistake, since the report couldn't say what was played.
 - Logs with no events at all are a mistake.

@@ -63,14 +63,20 @@ row and no total, and the exit code stays 0.
 
 ```text
 Check players.log, line 2: B [p] was started and stopped at the same time
+Check for missing events: 24:03:00 of music from 2027-01-07 23:57:00
 ```
 
-This gives the line of the `play`. It may be a real false start. But in a log that's newest first,
+The first gives the line of the `play`. It may be a real false start. But in a log that's newest first,
 or was joined with `sort`, the last track's `stop` can come after the next one's `play`, and then
 that track is missing from the report.
 
-Other events that were swapped get no warning, such as two fader levels or two `play`s that have the
-same time.
+The second is for a row of any kind whose LENGTH is more than an hour. It may be a long mix, or a
+log or a `stop` may be missing.
+
+A report with no warnings can still be wrong. They miss:
+- a hole in the logs that leaves no row longer than an hour, such as a short one, or one in the
+  faders' log while the players carry on
+- other swaps of events that have the same time, such as two fader levels or two `play`s
 
 ## What's proved, and what's tested
 The proofs start from the wiring and the events as they were read, and end at the report's rows.

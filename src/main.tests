@@ -375,6 +375,102 @@ test "it warns of the day-long song that a missing log makes" with scenarios {
   })
 }
 
+test "a row of any kind gets a warning if its LENGTH is more than an hour" with scenarios {
+  with_tool(() => {
+    write_file(
+      "station.txt",
+      """
+        player p -> f
+        fader f -> stream
+        mic host -> stream
+        """,
+    )
+    write_file(
+      "day.log",
+      """
+        2027-01-07T10:00:00Z f level 80
+        2027-01-07T10:00:00Z p play Long Mix
+        2027-01-07T10:30:00Z f level 0
+        2027-01-07T10:30:03Z f level 80
+        2027-01-07T11:00:03Z p stop
+        2027-01-07T12:00:04Z host on
+        2027-01-07T13:00:04Z p play Bed
+        2027-01-07T14:30:00Z p stop
+        2027-01-07T14:30:00Z host off
+        """,
+    )
+    expect run_command("station.txt day.log") == CommandResult {
+      stdout: """
+        As aired from 2027-01-07 10:00:00 to 2027-01-07 14:30:00 (UTC+00:00)
+
+        START                END        LENGTH  WHAT       DETAILS
+        2027-01-07 10:00:00  11:00:03  1:00:00  music      Long Mix [p], not counting 0:03 of dips
+        2027-01-07 10:30:00  10:30:03     0:03  silence    fader f closed, cutting off Long Mix [p]
+        2027-01-07 11:00:03  12:00:04  1:00:01  silence    no track playing
+        2027-01-07 12:00:04  13:00:04  1:00:00  talk       host
+        2027-01-07 13:00:04  14:30:00  1:29:56  music      Bed [p]
+        2027-01-07 13:00:04  14:30:00  1:29:56  talk-over  host over Bed [p]
+
+        Music (2 plays)            2:29:56
+          with tracks overlapping     0:00
+          with talk over it        1:29:56
+        Talk without music         1:00:00
+        Total airtime              3:29:56
+        Silence                    1:00:04
+
+        Check for missing events: 1:00:01 of silence from 2027-01-07 11:00:03
+        Check for missing events: 1:29:56 of music from 2027-01-07 13:00:04
+        Check for missing events: 1:29:56 of talk-over from 2027-01-07 13:00:04
+
+        """,
+    }
+  })
+}
+
+test "warnings come last, false starts first, and show fractions as the rows do" with scenarios {
+  with_tool(() => {
+    write_file("station.txt", "player p -> stream")
+    write_file(
+      "p.log",
+      """
+        2027-01-07T18:00:00Z p play A
+        2027-01-07T19:00:00.250Z p play B
+        2027-01-07T19:03:00Z p play C
+        2027-01-07T19:03:00Z p stop
+        2027-01-07T19:03:00.500Z p play D
+        2027-01-07T19:05:00Z p play E
+        2027-01-07T19:05:00Z p stop
+        2027-01-07T19:05:00Z p play F
+        """,
+    )
+    expect run_command("station.txt p.log") == CommandResult {
+      stdout: """
+        As aired from 2027-01-07 18:00:00.000 to 2027-01-07 19:05:00.000 (UTC+00:00)
+
+        START                    END                LENGTH  WHAT     DETAILS
+        2027-01-07 18:00:00.000  19:00:00.250  1:00:00.250  music    A [p]
+        2027-01-07 19:00:00.250  19:03:00.000     2:59.750  music    B [p]
+        2027-01-07 19:03:00.000  19:03:00.500     0:00.500  silence  no track playing
+        2027-01-07 19:03:00.500  19:05:00.000     1:59.500  music    D [p]
+
+        Music (3 plays)            1:04:59.500
+          with tracks overlapping     0:00.000
+          with talk over it           0:00.000
+        Talk without music            0:00.000
+        Total airtime              1:04:59.500
+        Silence                       0:00.500
+
+        Still on air when the logs end: F [p]
+
+        Check p.log, line 3: C [p] was started and stopped at the same time
+        Check p.log, line 6: E [p] was started and stopped at the same time
+        Check for missing events: 1:00:00.250 of music from 2027-01-07 18:00:00.000
+
+        """,
+    }
+  })
+}
+
 fn refusal(exit_code: u8, message: Str) -> CommandResult {
   CommandResult { exit_code, stderr: "aired: {message}\n" }
 }

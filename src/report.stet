@@ -11,6 +11,9 @@ import ./talk { Talk }
 import ./timeline { Span, Stretch }
 import ./wiring { PartId, Wiring }
 
+// A row that's longer than this suggests that some events are missing.
+const longest_likely_row = 1h
+
 type Report {
   station: read Wiring,
   broadcast: read Broadcast,
@@ -138,9 +141,8 @@ fn Report.rows(self, aired: [Play]) -> List<Row> {
   rows
 }
 
-fn Report.playlist(self, aired: [Play]) -> Text {
+fn Report.playlist(self, take rows: List<Row>) -> Text {
   var cells: List<List<Text>> = [["START", "END", "LENGTH", "WHAT", "DETAILS"]]
-  rows = @rows(aired)
   for row in take rows {
     cells.push([
       @notation.date_and_time(row.span.start),
@@ -185,8 +187,14 @@ fn Report.false_start_warning(self, track: TrackId) -> Text {
   "Check {place}: {@track_name(track)} was started and stopped at the same time"
 }
 
-fn Report.warnings(self) -> Text {
+fn Report.long_row_warning(self, row: Row) -> Text {
+  start = @notation.date_and_time(row.span.start)
+  "Check for missing events: {@notation.length(row.length)} of {row.what} from {start}"
+}
+
+fn Report.warnings(self, rows: [Row]) -> Text {
   warnings = @broadcast.false_starts.map(track => @false_start_warning(track))
+    + rows.filter(row => row.length > longest_likely_row).map(row => @long_row_warning(row))
   unicode.format_table(warnings.map(warning => [warning]), [])
 }
 
@@ -203,12 +211,14 @@ pub fn write(
   }
 
   report = Report { station, broadcast, log_names, notation: Notation(broadcast.timeline, offset) }
+  rows = report.rows(aired)
+  warnings = report.warnings(rows)
   sections: List<Text> = [
     report.heading(),
-    report.playlist(aired),
+    report.playlist(rows),
     report.totals(aired),
     report.still_on_air(),
-    report.warnings(),
+    warnings,
   ]
   sections.filter(section => not section.is_empty()).join("\n")
 }

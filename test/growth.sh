@@ -10,16 +10,19 @@ mic host -> stream
 END
 
 # Sets things up with the first event, and then gives the other two in turn, three minutes apart,
-# for four years. A # stands for a number that's new each time.
+# for four years. A # stands for a number that's new each time, and a ; joins events at one time.
 check() {
   awk -v setup="$1" -v even="$2" -v odd="$3" 'BEGIN {
     print "2027-01-01T00:00:00Z cd-fader level 80\n2027-01-01T00:00:00Z " setup
     split("31 28 31 30 31 30 31 31 30 31 30 31", days)
     for (year = 2027; year < 2031; year++) for (month = 1; month <= 12; month++) {
       for (day = 1; day <= days[month]; day++) for (minute = 0; minute < 1440; minute += 3) {
-        event = count++ % 2 ? odd : even
-        printf "%d-%02d-%02dT%02d:%02d:00Z %s\n", year, month, day, minute / 60, minute % 60,
-          event ~ /#$/ ? substr(event, 1, length(event) - 1) count : event
+        size = split(count++ % 2 ? odd : even, events, ";")
+        for (at = 1; at <= size; at++) {
+          event = events[at]
+          printf "%d-%02d-%02dT%02d:%02d:00Z %s\n", year, month, day, minute / 60, minute % 60,
+            event ~ /#$/ ? substr(event, 1, length(event) - 1) count : event
+        }
       }
     }
   }' > log
@@ -42,3 +45,8 @@ check 'cd play A' 'host on' 'host off' '1 play'
 
 # Nothing is heard, and the cause keeps changing.
 check 'cd-fader level 0' 'cd play #' 'cd play #' '0 plays'
+
+# Every track is a false start, and the silence lasts throughout.
+check 'host off' 'cd play #;cd stop' 'cd play #;cd stop' '0 plays'
+[ "$(grep -c '^Check log, line' out)" = 700800 ]
+[ "$(grep -c '^Check for missing events' out)" = 1 ]
