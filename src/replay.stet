@@ -56,16 +56,18 @@ pub spec fn resumes_nothing(events: [Event], at: Int) -> Bool {
     and state_after(events[..at], events[at].part) is not :playing(_) | :paused(_)
 }
 
-// The track that this event ends, if it's a `stop` that has the same time as the track's `play`.
-spec fn false_start_at(events: [Event], at: Int) -> TrackId? {
-  stop = try events.get(at)
-  :playing(track) | :paused(track) = state_after(events[..at], stop.part) else return none
-  play = try starts(events[..at]).get(track)
-  if stop.action is :set(:stopped) and stop.at == play.at { track } else { none }
+// The track that the next event ends, if that's a `stop` with the same time as the track's `play`.
+spec fn false_start(earlier: [Event], next: Event) -> TrackId? {
+  :playing(track) | :paused(track) = state_after(earlier, next.part) else return none
+  play = try starts(earlier).get(track)
+  if next.action is :set(:stopped) and next.at == play.at { track } else { none }
 }
 
 pub spec fn false_starts_in(events: [Event]) -> [TrackId] {
-  range_list(0, events.size).filter_map(at => false_start_at(events, at))
+  last = events.last() else return []
+  earlier = events[..events.size - 1]
+  track = false_start(earlier, last) else return false_starts_in(earlier)
+  false_starts_in(earlier) + [track]
 }
 
 // Each track has the title, the player, the time and the origin of the event that started it.
@@ -130,6 +132,7 @@ pub fn run(station: Wiring, events: [Event]) -> Broadcast {
   var tracks = List<Track>(), false_starts = List<TrackId>(), timeline = Timeline(first.at)
   for at, event in events {
     invariant are_tracks_of(events[..at], tracks)
+    invariant false_starts == false_starts_in(events[..at])
     invariant timeline.start == first.at and timeline.end == events[max(at - 1, 0)].at
 
     prove every moment in timeline.end.micros()..event.at.micros() {
@@ -145,6 +148,9 @@ pub fn run(station: Wiring, events: [Event]) -> Broadcast {
         and tracks[track].started == event.at {
       false_starts.push(track)
     }
+
+    // The proof is slow without this.
+    prove false_starts == false_starts_in(events[..at + 1]) by { one_more_false_start(events, at) }
 
     states[event.part] = next_state(states[event.part], event, edit tracks)
     prove every part in 0..states.size { states[part] == state_after(events[..at + 1], part) } by {

@@ -38,3 +38,11 @@ proof fn one_more_event(events: [Event], event: Event, part: Int) {
     }
   }
 }
+
+proof fn one_more_false_start(events: [Event], at: Int) {
+  require 0 <= at < events.size
+
+  spec before = false_starts_in(events[..at])
+  claim false_starts_in(events[..at + 1])
+    == if false_start(events[..at], events[at]) is some(track) { before + [track] } else { before }
+}
