@@ -43,8 +43,8 @@ None.
 - A silence names every playing track, preview or not, however much blocks it. It names every mic
   that's on, unless the mic is idle: it's wired to the stream, but even its least blocked route has
   two or more faders or switches in the way.
-- An idle mic is no cause, so nothing that it, its faders or its switches do splits a silence for
-  its sake while it stays idle.
+- An idle mic is no cause, so it never splits a silence, whatever it, its faders or its switches do
+  while it stays idle.
 - If a source has several routes, only those with the fewest closed faders and switches are blamed.
 - A fader or a switch that has had no event is in the way, and is blamed as "not logged yet".
 - A mic that is on air counts as talk, since logs can't show whether anyone spoke.
@@ -55,4 +55,5 @@ None.
 - A tab, another control character or a text direction override in a title or a log's name is
   printed as `�`.
 - Times are read to the microsecond. Fractions of a second are shown only if the report needs them.
-- A leap second (`23:59:60`) takes no time: its events all happen as the next second begins.
+- A leap second (`23:59:60`) takes no time: its events all happen as the next second begins. So a
+  track that's started and stopped within one gets a warning.

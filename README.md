@@ -58,17 +58,17 @@ So begin the logs with how everything was set, even a fader that never moves. Th
 the first event to the last. [NOTES.md](NOTES.md) has the finer rules.
 
 ## Warnings
-The report ends with a warning wherever the logs look doubtful. These are only hints: they change no
-row and no total, and the exit code stays 0.
+The report ends with any warnings about the logs, of which there are two kinds. They're only hints:
+they change no row and no total, and the exit code stays 0.
 
 ```text
 Check players.log, line 2: B [p] was started and stopped at the same time
 Check for missing events: 24:03:00 of music from 2027-01-07 23:57:00
 ```
 
-The first gives the line of the `play`. It may be a real false start. But in a log that's newest first,
-or was joined with `sort`, the last track's `stop` can come after the next one's `play`, and then
-that track is missing from the report.
+The first gives the line of the `play`. It may be a real false start. But in a log that's newest
+first, or was joined with `sort`, one track's `stop` can come after the next one's `play`, and then
+that next track is missing from the report.
 
 The second is for a row of any kind whose LENGTH is more than an hour. It may be a long mix, or a
 log or a `stop` may be missing.
@@ -93,9 +93,14 @@ Proved, for any station and any logs, to the microsecond:
   are always more than that apart.
 - Each play has a row with its times and its title, each silence has a row however short it is, and
   there are no other rows of music or silence.
-- A silence's causes are every running source, each with all the faders and switches that block its
-  least blocked routes, and no others. If the source is wired to the stream, something is blamed.
-  An open fader never is, nor a switch that the source's sound is getting through.
+- A silence's causes are every playing track, and every live mic but those that are wired to the
+  stream with two or more faders or switches in the way of every route. So a mic that one move would
+  put on air is always among them.
+- Each cause has all the faders and switches that block its least blocked routes, and no others. If
+  it's wired to the stream, something is blamed. An open fader never is, nor a switch that the
+  source's sound is getting through.
+- The false starts that are found are just the tracks that a `stop` ends at the time of their
+  `play`, in the order of the stops, each with the log and the line of its `play`.
 - The talks that are found cover all the time that a mic was heard and no more, each with the right
   mics. One is a talk-over just when there was music.
 - The totals of music, of talk over it and of silence count each of their seconds once. Music, talk
@@ -108,15 +113,18 @@ Only tested:
   extra tracks.
 - The total of overlaps, adding music and talk to give total airtime, and the order of rows and of
   causes.
+- That a silence gets another row only when its cause changes, and so never for an idle mic.
 - Turning rows, causes, talks and totals into text, and what's said to be still on air.
+- Printing the warnings, with the right log's name, and which rows get one for their length.
 
 For those, whole reports are compared with a separate, plain model. It's given random stations, and
-shuffled logs with fractions of a second, several offsets and repeated titles.
+logs that are shuffled or have fractions of a second, several offsets, repeated titles, crowded
+instants or long holes.
 
 It isn't proved that every run finishes, or that none panics. Indexes and the like are checked at
 run time, where a failure would stop the program before it prints.
 
 A script also runs a year of logs. Its 2.1 million events take about 2 seconds and 600 MB of memory.
-Silences cost more when many sources are running, since each one is explained. With 8 mics left on
-behind closed faders in four studios, and a silence after every track, a year took 30 seconds and
-2 GB.
+Silences cost more when they have many causes, since each one is explained. With 8 mics left on
+behind closed faders in four studios, and a silence after every track, a year's 350,000 events took
+under a second and 300 MB.

@@ -71,6 +71,30 @@ pub spec fn explains_silence(station: Wiring, states: [State], cut_off: [CutOff]
     }
 }
 
+// A live mic is always named if moving a single fader or switch would put it on air.
+pub proof fn no_mic_one_move_from_air_is_missed(
+  station: Wiring,
+  states: [State],
+  cut_off: [CutOff],
+  mic: PartId,
+  moved: [State],
+  control: PartId,
+) {
+  require explains_silence(station, states, cut_off), states.get(mic) == State.on
+  require differ_only_at(states, moved, control), has_open_path(station, moved, mic)
+  claim any listed in cut_off { listed.source == mic }
+
+  prove every path: Path {
+    if is_open_path(station, moved, mic, path.wires) { not is_far_from_air(station, states, mic) }
+  } by {
+    one_move_clears_one_obstacle(station, states, moved, control, mic, path.wires)
+  }
+}
+
+spec fn differ_only_at(a: [State], b: [State], part: PartId) -> Bool {
+  a.size == b.size and every other in 0..a.size { other == part or a[other] == b[other] }
+}
+
 // Lists the playing players, and the live mics that aren't idle. Call it only during a silence.
 pub fn cut_off_sources(station: Wiring, states: [State]) -> List<CutOff> {
   require states.size == station.parts.size

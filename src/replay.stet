@@ -102,6 +102,21 @@ pub spec fn holds_what_was_heard(station: Wiring, events: [Event], timeline: Tim
   }
 }
 
+// No track is started and stopped at the same time unnoticed, whatever else happens in between.
+pub proof fn no_false_start_is_missed(events: [Event], play: Int, stop: Int) {
+  require 0 <= play < stop < events.size
+  require events[play].action is :play(_), events[stop].action is :set(:stopped)
+  require events[play].part == events[stop].part, events[play].at == events[stop].at
+  require every between in play + 1..stop {
+    events[between].part != events[play].part or events[between].action is :pause | :resume
+  }
+
+  claim any track in false_starts_in(events) { starts(events).get(track) == events[play] }
+
+  stop_is_false_start(events, play, stop)
+  stays_listed(events, stop)
+}
+
 fn next_state(state: State, event: Event, edit tracks: List<Track>) -> State {
   match event.action {
     :play(title) => {

@@ -243,3 +243,29 @@ proof fn something_is_to_blame(station: Wiring, states: [State], source: PartId,
     }
   }
 }
+
+// A path that meets the control more than once can be cut short, to meet it just once.
+proof fn one_move_clears_one_obstacle(
+  station: Wiring,
+  states: [State],
+  moved: [State],
+  control: PartId,
+  start: Int,
+  path: [Wire],
+) {
+  require differ_only_at(states, moved, control), is_open_path(station, moved, start, path)
+  claim routes.has_route_with(station, states, start, stream, 0)
+    or (routes.has_route_with(station, states, start, stream, 1)
+      and routes.has_route_with(station, states, control, stream, 0))
+
+  if path.first() is some(wire) {
+    one_move_clears_one_obstacle(station, states, moved, control, wire.target, path[1..])
+    if routes.has_route_with(station, states, wire.target, stream, 0) {
+      routes.one_wire_further(station, states, stream, :upstream, wire, 0)
+    } else {
+      routes.one_wire_further(station, states, stream, :upstream, wire, 1)
+    }
+  } else {
+    routes.found_route(station, states, start, stream, Path { wires: [] })
+  }
+}

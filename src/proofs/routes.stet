@@ -94,7 +94,7 @@ spec fn none_improves(
   }
 }
 
-proof fn one_wire_further(
+pub proof fn one_wire_further(
   station: Wiring,
   states: [State],
   origin: Int,
