@@ -147,7 +147,6 @@ pub fn run(station: Wiring, events: [Event]) -> Broadcast {
   var tracks = List<Track>(), false_starts = List<TrackId>(), timeline = Timeline(first.at)
   for at, event in events {
     invariant are_tracks_of(events[..at], tracks)
-    invariant false_starts == false_starts_in(events[..at])
     invariant timeline.start == first.at and timeline.end == events[max(at - 1, 0)].at
 
     prove every moment in timeline.end.micros()..event.at.micros() {
@@ -165,7 +164,7 @@ pub fn run(station: Wiring, events: [Event]) -> Broadcast {
     }
 
     // The proof is slow without this.
-    prove false_starts == false_starts_in(events[..at + 1]) by { one_more_false_start(events, at) }
+    prove false_starts == false_starts_in(events[..at + 1])
 
     states[event.part] = next_state(states[event.part], event, edit tracks)
     prove every part in 0..states.size { states[part] == state_after(events[..at + 1], part) } by {

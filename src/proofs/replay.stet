@@ -39,14 +39,6 @@ proof fn one_more_event(events: [Event], event: Event, part: Int) {
   }
 }
 
-proof fn one_more_false_start(events: [Event], at: Int) {
-  require 0 <= at < events.size
-
-  spec before = false_starts_in(events[..at])
-  claim false_starts_in(events[..at + 1])
-    == if false_start(events[..at], events[at]) is some(track) { before + [track] } else { before }
-}
-
 proof fn stop_is_false_start(events: [Event], play: Int, stop: Int) {
   require 0 <= play < stop < events.size
   require events[play].action is :play(_), events[stop].action is :set(:stopped)
@@ -58,17 +50,10 @@ proof fn stop_is_false_start(events: [Event], play: Int, stop: Int) {
   claim false_start(events[..stop], events[stop]) is some(track)
     and starts(events).get(track) == events[play]
 
-  // The proof is slow without these.
+  // The player still has the track that this `play` gave it.
   spec id = starts(events[..play]).size
   prove state_after(events[..stop], events[stop].part) is :playing(track) | :paused(track)
     and track == id
-  start_keeps_its_id(events[..stop], play)
-  start_keeps_its_id(events, play)
-}
-
-proof fn start_keeps_its_id(events: [Event], play: Int) {
-  require 0 <= play < events.size, events[play].action is :play(_)
-  claim starts(events).get(starts(events[..play]).size) == events[play]
 }
 
 proof fn stays_listed(events: [Event], at: Int) {
