@@ -77,6 +77,7 @@ A report with no warnings can still be wrong. They miss:
 - a hole in the logs that leaves no row longer than an hour, such as a short one, or one in the
   faders' log while the players carry on
 - other swaps of events that have the same time, such as two fader levels or two `play`s
+- an event that has run into the end of a comment, unless losing it makes a long row
 
 ## What's proved, and what's tested
 The proofs start from the wiring and the events as they were read, and end at the report's rows.
