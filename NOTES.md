@@ -1,7 +1,9 @@
 # Notes
 
 ## Open questions about the spec
-None.
+- Should the return guard against formulas? A spreadsheet may run an artist or a title that begins
+  with `=`, `+`, `-` or `@`, or turn one such as `1-2` into a date. The ticket gives each field
+  exactly, so nothing is added to them, and README.md says to import those columns as text.
 
 ## Rules that must always hold
 1. A track counts only while it is playing and an open path connects it to the stream. A preview in
@@ -15,6 +17,9 @@ None.
 6. A line that can't be understood stops the report. It is never skipped.
 7. No track is started and stopped at the same time without a warning, and no warning changes a row
    or a total.
+8. Over back-to-back periods that cover the logs, each play of the playlist is returned, or counted
+   as left out, exactly once, with all of its audible seconds. No preview ever is.
+9. With the same options, both forms of the return have the same plays and seconds.
 
 ## Other rules
 - Wiring and logs are in the program's own formats, which README.md gives. Others have to be
@@ -57,3 +62,15 @@ None.
 - Times are read to the microsecond. Fractions of a second are shown only if the report needs them.
 - A leap second (`23:59:60`) takes no time: its events all happen as the next second begins. So a
   track that's started and stopped within one gets a warning.
+
+## Other rules of the return
+- A title is split as the playlist prints it, so two titles that differ only in which control
+  character they have, or in an invisible direction mark, are one song.
+- Only ordinary spaces are trimmed from an artist or a title. A no-break space stays.
+- `--from` and `--to` are read just as a log's times are: to the microsecond, and with a leap second
+  taking no time.
+- The times in the notices about the period have the return's offset. The warnings keep the
+  playlist's offset and decimals.
+- A time that the return's offset would put outside the years 0 to 9999 is written in UTC.
+- Of `--return`, `--from`, `--to` or `--shortest` given twice, the last counts, as with `--dip`.
+  Naming a player twice with `--not-music` is the same as naming it once.
