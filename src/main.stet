@@ -1,4 +1,4 @@
-// aired [--dip LENGTH] WIRING LOG...
+// aired [OPTION]... WIRING LOG...
 //
 // Prints what a radio station's listeners heard. This is the only module that uses ports.
 part proofs/main
@@ -8,6 +8,7 @@ import io
 import system
 import ./lines { Mistake }
 import ./logs { Event }
+import ./music_return { Form }
 import ./plays { DipLimit, Play, are_plays_of }
 import ./replay { Broadcast, is_on_air, is_replay }
 import ./report
@@ -19,15 +20,19 @@ data Options {
   wiring_file: cli.File,       // the station's parts and wires
   log_files: LogFiles,         // events of players, faders, mics and switches
   longest_dip: DipLimit = 5s,  // the longest gap that doesn't split a play
+  form: Form?,                 // print the music return as CSV, in place of the playlist
 }
 
 Options is cli.Cli {
-  wiring_file as "WIRING", log_files as "LOG", longest_dip as "--dip LENGTH"
+  wiring_file as "WIRING", log_files as "LOG", longest_dip as "--dip LENGTH", form as "--return"
 }
 
 type LogFiles = List<cli.File> where it.size > 0
 
 type Failure = bad_input(LogLine) | unreadable(LogLine)
+
+// `text` is for standard output, and `notices` for standard error.
+type Output { text: Text, notices: Text = "" }
 
 fn read(file: cli.File) -> List<u8> {
   var reader = io.reader(file.path()) catch e { fail Failure.unreadable("{file}: {e.reason}") }
@@ -38,7 +43,7 @@ fn mistake_in(file: cli.File, mistake: Mistake) -> Failure {
   :bad_input("{file}: line {mistake.line}: {system.unquoted_line(mistake.message)}")
 }
 
-fn playlist(options: Options) -> Text {
+fn prepare_output(options: Options) -> Output {
   // Every log is merged, just as it was parsed.
   claim before logs.merge(parsed) {
     parsed.size == options.log_files.size
@@ -60,7 +65,9 @@ fn playlist(options: Options) -> Text {
       )
   }
 
-  claim if succeeds { last report.write returned text and result == text }
+  claim if succeeds and options.form is none {
+    last report.write returned text and result.text == text
+  }
 
   station = wiring.parse(read(options.wiring_file)) catch Mistake(mistake) {
     fail mistake_in(options.wiring_file, mistake)
@@ -87,28 +94,40 @@ fn playlist(options: Options) -> Text {
   aired = plays.find(broadcast.timeline, options.longest_dip)
   proof plays_follow_the_logs(station, events, broadcast, options.longest_dip, aired)
   log_names: List<Text> = options.log_files.map(file => file.text())
-  report.write(station, broadcast, aired, events[0].offset, log_names)
+  offset = events[0].offset
+  if options.form is none {
+    return Output { text: report.write(station, broadcast, aired, offset, log_names) }
+  }
+
+  Output {
+    text: music_return.plays_csv(station, broadcast.tracks, aired, offset),
+    notices: report.closing_lines(station, broadcast, aired, offset, log_names),
+  }
 }
 
 fn main() -> u8 {
-  // A playlist is printed only if the whole input was understood, and then in full.
+  // A playlist or a return is printed only if the whole input was understood, and then in full.
   claim if result == 0 {
-    cli.read<Options> failed _ or (last playlist returned text and io.printed() == text.bytes)
+    cli.read<Options> failed _
+      or (last prepare_output returned output and io.printed() == output.text.bytes)
   }
 
-  claim if playlist failed _ { result != 0 and io.with_stdout never called }
+  claim if prepare_output failed _ { result != 0 and io.with_stdout never called }
 
   options = cli.read<Options>("aired") catch e { return cli.report(e) }
-  text = playlist(options) catch failure {
+  output = prepare_output(options) catch failure {
     return match failure {
       :bad_input(message) => io.report(1, "aired: {message}")
       :unreadable(message) => io.report(2, "aired: {message}")
     }
   }
 
-  io.with_stdout(add => add(text)) catch e {
-    return io.report(2, "aired: the playlist is incomplete: {e}")
+  io.with_stdout(add => add(output.text)) catch e {
+    what: LogLine = if options.form is none { "playlist" } else { "return" }
+    return io.report(2, "aired: the {what} is incomplete: {e}")
   }
+
+  if not output.notices.is_empty() { io.print_error(output.notices.trim_suffix("\n")) }
 
   0
 }

@@ -536,3 +536,75 @@ test "shuffled logs give the report of a plain model" (seed: Int, tick: Tick) wi
     }
   })
 }
+
+const return_station = """
+  player cd -> cd-fader, phones
+  player deck -> deck-fader, phones
+  player carts -> stream
+  fader cd-fader -> stream
+  fader deck-fader -> stream
+  mixer phones
+  """
+
+fn with_return_station(scene: fn()) {
+  files: [(Str, [u8])] = [("station.txt", return_station)]
+  scenarios.run(main, autostart: false, files: files, scene)
+}
+
+test "--return plays has a line for each play, and none for a preview" with scenarios {
+  with_return_station(() => {
+    write_file(
+      "a.log",
+      """
+        2027-01-07T20:00:00Z cd-fader level 80
+        2027-01-07T20:00:00Z deck-fader level 0
+        2027-01-07T20:00:00Z cd play Crosby, Stills & Nash - Helplessly Hoping - Live
+        2027-01-07T20:01:00Z deck play Can - Vitamin C
+        2027-01-07T20:02:40Z deck play David Bowie  -  "Heroes"
+        2027-01-07T20:02:45.250Z deck-fader level 80
+        2027-01-07T20:02:53Z cd stop
+        2027-01-07T20:05:10Z deck-fader level 0
+        2027-01-07T20:05:12Z deck-fader level 80
+        2027-01-07T20:08:06Z deck stop
+        2027-01-07T20:08:06Z carts play Top-of-hour ID
+        2027-01-07T20:08:13Z carts stop
+        """,
+    )
+    expect run_command("station.txt a.log --return plays") == CommandResult {
+      stdout: """
+        start,artist,title,seconds,player
+        2027-01-07T20:00:00+00:00,"Crosby, Stills & Nash",Helplessly Hoping - Live,173,cd
+        2027-01-07T20:02:45.25+00:00,David Bowie,\"\"\"Heroes\"\"\",318.75,deck
+        2027-01-07T20:08:06+00:00,,Top-of-hour ID,7,carts
+
+        """,
+    }
+  })
+}
+
+test "a return ends with the playlist's last lines, on standard error" with scenarios {
+  with_return_station(() => {
+    write_file(
+      "a.log",
+      """
+        2027-01-07T20:00:00+01:00 carts play A - Long Mix
+        2027-01-07T20:00:00.5Z carts play B - Lost
+        2027-01-07T20:00:00.5Z carts stop
+        2027-01-07T20:01:00Z carts play C - Next\u{1b}[2J
+        """,
+    )
+    expect run_command("station.txt a.log --return plays") == CommandResult {
+      stdout: """
+        start,artist,title,seconds,player
+        2027-01-07T20:00:00+01:00,A,Long Mix,3600.5,carts
+
+        """,
+      stderr: """
+        Still on air when the logs end: C - Next\u{fffd}[2J [carts]
+        Check a.log, line 2: B - Lost [carts] was started and stopped at the same time
+        Check for missing events: 1:00:00.500 of music from 2027-01-07 20:00:00.000
+
+        """,
+    }
+  })
+}

@@ -222,3 +222,15 @@ pub fn write(
   ]
   sections.filter(section => not section.is_empty()).join("\n")
 }
+
+// The lines that end the playlist, with no blank ones: what's still on air, and the warnings.
+pub fn closing_lines(
+  station: Wiring,
+  broadcast: Broadcast,
+  aired: [Play],
+  offset: time.Offset,
+  log_names: [Text],
+) -> Text {
+  report = Report { station, broadcast, log_names, notation: Notation(broadcast.timeline, offset) }
+  report.still_on_air() + report.warnings(report.rows(aired))
+}

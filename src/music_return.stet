@@ -1,0 +1,43 @@
+// Writes the music return, which is the playlist's plays as CSV.
+import time
+import ./plays { Play }
+import ./replay { Track }
+import ./songs { Song }
+import ./wiring { Wiring }
+
+pub type Form = plays
+
+// lib/csv isn't used, since it also quotes a field that begins with a byte-order mark. No field can
+// have a line break.
+fn csv_field(text: Str) -> Text {
+  if text.has(',') or text.has('"') { "\"{text.replace("\"", "\"\"")}\"" } else { text }
+}
+
+fn csv_line(fields: [Text]) -> Text { fields.map(field => csv_field(field)).join(",") + "\n" }
+
+fn time_text(at: Moment, offset: time.Offset) -> Text {
+  time.Timestamp.of(at).format_with_offset(offset).replace("Z", "+00:00")
+}
+
+fn seconds_text(micros: i128) -> Text {
+  require micros >= 0
+
+  "{micros / 1_000_000}.{Int(micros % 1_000_000).zero_pad(6)}".without_trailing_zeros()
+}
+
+pub fn plays_csv(station: Wiring, tracks: [Track], returned: [Play], offset: time.Offset) -> Text {
+  var csv = "start,artist,title,seconds,player\n"
+  for play in returned {
+    track = tracks[play.track]
+    song = Song.of_title(track.title)
+    csv.add(csv_line([
+      time_text(play.span.start, offset),
+      song.artist,
+      song.title,
+      seconds_text(play.audible.micros()),
+      station.parts[track.player].name,
+    ]))
+  }
+
+  csv
+}
