@@ -95,12 +95,14 @@ fn prepare_output(options: Options) -> Output {
   proof plays_follow_the_logs(station, events, broadcast, options.longest_dip, aired)
   log_names: List<Text> = options.log_files.map(file => file.text())
   offset = events[0].offset
-  if options.form is none {
-    return Output { text: report.write(station, broadcast, aired, offset, log_names) }
-  }
+  form = options.form
+    else return Output { text: report.write(station, broadcast, aired, offset, log_names) }
 
   Output {
-    text: music_return.plays_csv(station, broadcast.tracks, aired, offset),
+    text: match form {
+      :plays => music_return.plays_csv(station, broadcast.tracks, aired, offset)
+      :songs => music_return.songs_csv(broadcast.tracks, aired)
+    },
     notices: report.closing_lines(station, broadcast, aired, offset, log_names),
   }
 }

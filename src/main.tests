@@ -608,3 +608,49 @@ test "a return ends with the playlist's last lines, on standard error" with scen
     }
   })
 }
+
+test "--return songs adds up each song's plays, whatever the player" with scenarios {
+  with_return_station(() => {
+    write_file(
+      "a.log",
+      """
+        2027-01-07T20:00:00Z cd-fader level 80
+        2027-01-07T20:00:00Z deck-fader level 80
+        2027-01-07T20:00:00Z cd play Zero 7 - Destiny
+        2027-01-07T20:03:00.5Z cd play Édith Piaf - Milord
+        2027-01-07T20:05:00Z deck play Zero 7  - Destiny
+        2027-01-07T20:05:10Z cd stop
+        2027-01-07T20:06:00.5Z deck play can - Halleluwah
+        2027-01-07T20:07:00Z deck play Can - Vitamin C
+        2027-01-07T20:10:00Z deck-fader level 0
+        2027-01-07T20:10:06Z deck-fader level 80
+        2027-01-07T20:10:30Z deck play Can - Mushroom
+        2027-01-07T20:14:30Z deck play Can - Halleluwah
+        2027-01-07T20:15:30Z deck stop
+        """,
+    )
+    expect run_command("station.txt a.log --return songs") == CommandResult {
+      stdout: """
+        artist,title,plays,seconds
+        Can,Vitamin C,2,204
+        Zero 7,Destiny,2,241
+        Can,Halleluwah,1,60
+        Can,Mushroom,1,240
+        can,Halleluwah,1,59.5
+        Édith Piaf,Milord,1,129.5
+
+        """,
+    }
+  })
+}
+
+test "a song's seconds are exact, however many there are" with scenarios {
+  with_tool(() => {
+    players = List.filled_by(40, at => "p{at}")
+    write_file("station", players.map(name => "player {name} -> stream\n").join(""))
+    write_file("starts", players.map(name => "0000-01-01T00:00:00Z {name} play A\n").join(""))
+    write_file("end", "9999-01-01T00:00:00.000001Z p0 stop")
+    expect run_command("station starts end --return songs").stdout
+      == "artist,title,plays,seconds\n,A,40,12621519360000.00004\n"
+  })
+}

@@ -5,7 +5,7 @@ import ./replay { Track }
 import ./songs { Song }
 import ./wiring { Wiring }
 
-pub type Form = plays
+pub type Form = plays | songs
 
 // lib/csv isn't used, since it also quotes a field that begins with a byte-order mark. No field can
 // have a line break.
@@ -36,6 +36,20 @@ pub fn plays_csv(station: Wiring, tracks: [Track], returned: [Play], offset: tim
       song.title,
       seconds_text(play.audible.micros()),
       station.parts[track.player].name,
+    ]))
+  }
+
+  csv
+}
+
+pub fn songs_csv(tracks: [Track], returned: [Play]) -> Text {
+  var csv = "artist,title,plays,seconds\n"
+  for line in songs.add_up(tracks, returned) {
+    csv.add(csv_line([
+      line.song.artist,
+      line.song.title,
+      "{line.total.plays}",
+      seconds_text(line.total.micros),
     ]))
   }
 

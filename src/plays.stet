@@ -10,6 +10,13 @@ pub data Play { track: TrackId, span: Span, audible: Duration } where 0s < audib
 
 pub type DipLimit = Duration where it >= 0s, "can't be negative"
 
+// Some plays and their audible time. Plays may overlap, so that can be more than a Duration holds.
+pub data Total { plays: Size, micros: i128 }
+
+pub fn Total.of(plays: [Play]) -> Total {
+  Total { plays: plays.size, micros: plays.sum(play => i128(play.audible.micros())) }
+}
+
 pub spec fn credited_micros(plays: [Play], track: Int) -> Int {
   plays.sum(play => if play.track == track { play.audible.micros() } else { 0 })
 }

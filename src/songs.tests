@@ -1,3 +1,5 @@
+import ./helpers { broadcast_of }
+
 test "a title is split at its first dash between spaces" {
   (logged, artist, title) = each(
     ("Can - Vitamin C", "Can", "Vitamin C"),
@@ -22,4 +24,22 @@ test "it's the printed title that's split and trimmed" {
     ("\u{200e} Spoon", "", "Spoon"),
   )
   expect Song.of_title(logged) == Song { artist, title }
+}
+
+// Plays each title for a second.
+fn songs_in(titles: [Str]) -> List<Text> {
+  starts = List.filled_by(titles.size, at => "{at} cd play {titles[at]}")
+  broadcast = broadcast_of(starts + ["0 cd-fader level 80", "{titles.size} cd stop"])
+  add_up(broadcast.tracks, plays.find(broadcast.timeline, 5s))
+    .map(line => "{line.song.artist}|{line.song.title}|{line.total.plays}")
+}
+
+test "titles that are printed alike are one song" {
+  expect songs_in(["A - b", "A - B\u{1}", "A  - B\u{2}", "\u{200e}A - B\u{fffd}"])
+    == ["A|B\u{fffd}|3", "A|b|1"]
+}
+
+test "ties go by artist and then title, in order of code points" {
+  expect songs_in(["\u{1f3b5} - A", "\u{ff21} - A", "A ! - A", "A - Z", "A - B", "Z"])
+    == ["|Z|1", "A|B|1", "A|Z|1", "A !|A|1", "\u{ff21}|A|1", "\u{1f3b5}|A|1"]
 }
