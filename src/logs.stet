@@ -59,14 +59,30 @@ fn parse_action(station: Wiring, part: PartId, text: Str, line: Line) -> Action 
   }
 }
 
-fn parse_time(text: Str, line: Line) -> (Moment, time.Offset) {
-  (timestamp, offset) = time.Timestamp.parse_zoned(text) catch _ {
-    fail line.mistake("expected a time with its offset, such as 2027-01-07T20:00:00+01:00")
-  }
+// A time as the logs write it. Options take the same.
+pub data Time { at: Moment, offset: time.Offset }
 
-  // A leap second is parsed as the next second, so its fraction would put it among later events.
-  is_leap_second = text["YYYY-MM-DDThh:mm:".size..].starts_with("60")
-  (if is_leap_second { timestamp.moment().round_down(1s) } else { timestamp.moment() }, offset)
+pub Time is Shown {
+  fn text(self) -> Text { time.Timestamp.of(@at).format_with_offset(@offset) }
+}
+
+pub Time is FromText {
+  misfit = "must be a time with its offset, such as 2027-01-07T20:00:00+01:00"
+
+  fn read(text: Str) -> Time? {
+    (timestamp, offset) = time.Timestamp.parse_zoned(text) catch _ { return none }
+
+    // A leap second is parsed as the next second, so its fraction would put it among later events.
+    is_leap_second = text["YYYY-MM-DDThh:mm:".size..].starts_with("60")
+    at = if is_leap_second { timestamp.moment().round_down(1s) } else { timestamp.moment() }
+    Time { at, offset }
+  }
+}
+
+fn parse_time(text: Str, line: Line) -> (Moment, time.Offset) {
+  parsed = Time.read(text)
+    else fail line.mistake("expected a time with its offset, such as 2027-01-07T20:00:00+01:00")
+  (parsed.at, parsed.offset)
 }
 
 // Reads what follows an event's time.

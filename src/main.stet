@@ -12,6 +12,7 @@ import ./music_return { Form }
 import ./plays { DipLimit, Play, are_plays_of }
 import ./replay { Broadcast, is_on_air, is_replay }
 import ./report
+import ./selection { Period }
 import ./timeline
 import ./wiring { Wiring }
 
@@ -21,10 +22,20 @@ data Options {
   log_files: LogFiles,         // events of players, faders, mics and switches
   longest_dip: DipLimit = 5s,  // the longest gap that doesn't split a play
   form: Form?,                 // print the music return as CSV, in place of the playlist
+  from: logs.Time?,            // return only plays that are first heard at or after this time
+  to: logs.Time?,              // return only plays that are first heard before this time
 }
+  where from is none or form is not none, "--from needs --return",
+    to is none or form is not none, "--to needs --return",
+    if from is some(start) and to is some(end) { start.at < end.at }, "--to isn't after --from"
 
 Options is cli.Cli {
-  wiring_file as "WIRING", log_files as "LOG", longest_dip as "--dip LENGTH", form as "--return"
+  wiring_file as "WIRING",
+  log_files as "LOG",
+  longest_dip as "--dip LENGTH",
+  form as "--return FORM",
+  from as "--from TIME",
+  to as "--to TIME"
 }
 
 type LogFiles = List<cli.File> where it.size > 0
@@ -98,12 +109,16 @@ fn prepare_output(options: Options) -> Output {
   form = options.form
     else return Output { text: report.write(station, broadcast, aired, offset, log_names) }
 
+  period = Period { start: options.from?.at, end: options.to?.at }
+  returned = aired.filter(play => period.has(play))
+  return_offset = options.from?.offset else offset
   Output {
     text: match form {
-      :plays => music_return.plays_csv(station, broadcast.tracks, aired, offset)
-      :songs => music_return.songs_csv(broadcast.tracks, aired)
+      :plays => music_return.plays_csv(station, broadcast.tracks, returned, return_offset)
+      :songs => music_return.songs_csv(broadcast.tracks, returned)
     },
-    notices: report.closing_lines(station, broadcast, aired, offset, log_names),
+    notices: music_return.period_notices(period, broadcast.timeline, return_offset)
+      + report.closing_lines(station, broadcast, aired, offset, log_names),
   }
 }
 

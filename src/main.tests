@@ -654,3 +654,157 @@ test "a song's seconds are exact, however many there are" with scenarios {
       == "artist,title,plays,seconds\n,A,40,12621519360000.00004\n"
   })
 }
+
+test "a play that's first heard before --to counts whole" with scenarios {
+  with_return_station(() => {
+    write_file(
+      "a.log",
+      """
+        2027-06-30T22:50:00Z cd-fader level 80
+        2027-06-30T22:50:00Z deck-fader level 0
+        2027-06-30T22:57:00Z cd play A - Over Midnight
+        2027-06-30T22:59:50Z deck play B - Faded Up Late
+        2027-06-30T22:59:58Z cd-fader level 0
+        2027-06-30T23:00:00Z deck-fader level 80
+        2027-06-30T23:00:02Z cd-fader level 80
+        2027-06-30T23:01:00Z cd stop
+        2027-06-30T23:04:00Z deck play C - Last
+        2027-06-30T23:06:00Z deck-fader level 70
+        """,
+    )
+    expect run_command("station.txt a.log --return plays --to 2027-07-01T00:00:00+01:00")
+      == CommandResult {
+        stdout: """
+          start,artist,title,seconds,player
+          2027-06-30T22:57:00+00:00,A,Over Midnight,236,cd
+
+          """,
+        stderr: """
+          Still on air when the logs end: C - Last [deck]
+
+          """,
+      }
+  })
+}
+
+test "a play that's first heard at --from belongs to the period, and has its offset"
+    with scenarios {
+  with_return_station(() => {
+    write_file(
+      "a.log",
+      """
+        2027-06-30T22:50:00Z cd-fader level 80
+        2027-06-30T22:50:00Z deck-fader level 0
+        2027-06-30T22:57:00Z cd play A - Over Midnight
+        2027-06-30T22:59:50Z deck play B - Faded Up Late
+        2027-06-30T22:59:58Z cd-fader level 0
+        2027-06-30T23:00:00Z deck-fader level 80
+        2027-06-30T23:00:02Z cd-fader level 80
+        2027-06-30T23:01:00Z cd stop
+        2027-06-30T23:04:00Z deck play C - Last
+        2027-06-30T23:06:00Z deck-fader level 70
+        """,
+    )
+    expect run_command(
+      "station.txt a.log --return plays --from 2027-07-01T00:00:00+01:00 --to 2027-08-01T00:00:00+01:00"
+    )
+      == CommandResult {
+        stdout: """
+          start,artist,title,seconds,player
+          2027-07-01T00:00:00+01:00,B,Faded Up Late,240,deck
+          2027-07-01T00:04:00+01:00,C,Last,120,deck
+
+          """,
+        stderr: """
+          Check the period: the logs end at 2027-07-01T00:06:00+01:00
+          Still on air when the logs end: C - Last [deck]
+
+          """,
+      }
+  })
+}
+
+test "a period with no plays has the header alone, and still gets the warnings" with scenarios {
+  with_return_station(() => {
+    write_file(
+      "a.log",
+      """
+        2027-01-07T20:00:00Z carts play A - One
+        2027-01-07T20:03:00Z carts play B - Two
+        2027-01-07T20:03:00Z carts stop
+        """,
+    )
+    expect run_command(
+      "station.txt a.log --return songs --from 2026-12-01T00:00:00Z --to 2027-01-07T20:00:00Z"
+    )
+      == CommandResult {
+        stdout: """
+          artist,title,plays,seconds
+
+          """,
+        stderr: """
+          Check the period: the logs begin at 2027-01-07T20:00:00+00:00
+          Check a.log, line 2: B - Two [carts] was started and stopped at the same time
+
+          """,
+      }
+  })
+}
+
+const one_play_log = """
+  2027-01-07T20:00:00Z carts play A - One
+  2027-01-07T20:03:00Z carts stop
+  """
+
+fn run_on_one_play(options: Str) -> CommandResult {
+  write_file("a.log", one_play_log)
+  run_command("station.txt a.log {options}")
+}
+
+test "a period gets a notice only where it reaches past the logs" with scenarios {
+  with_return_station(() => {
+    expect run_on_one_play(
+      "--return plays --from 2027-01-07T20:00:00Z --to 2027-01-07T20:03:00Z"
+    ).stderr == ""
+    expect run_on_one_play(
+      "--return plays --from 2027-01-07T18:59:59.999999-01:00 --to 2027-01-07T20:03:00.000001Z"
+    ).stderr == """
+      Check the period: the logs begin at 2027-01-07T19:00:00-01:00
+      Check the period: the logs end at 2027-01-07T19:03:00-01:00
+
+      """
+  })
+}
+
+test "a period's ends are read as the logs' times are, even in a leap second" with scenarios {
+  with_return_station(() => {
+    write_file("a.log", "2016-12-31T23:59:60.8Z carts play A\n2017-01-01T00:03:00Z carts stop")
+    expect run_command("station.txt a.log --return songs --from 2016-12-31T23:59:60.5Z").stdout
+      == "artist,title,plays,seconds\n,A,1,180\n"
+  })
+}
+
+test "a mistake outside the period still stops the return" with scenarios {
+  with_return_station(() => {
+    write_file("a.log", one_play_log + "\n2027-03-01T00:00:00Z cd resume")
+    expect run_command("station.txt a.log --return plays --to 2027-02-01T00:00:00Z")
+      == refusal(1, "a.log: line 3: this player has no track to resume")
+  })
+}
+
+test "a wrong option is named, and no CSV is printed" with scenarios {
+  (options, name) = each(
+    ("--return albums", "--return"),
+    ("--return plays --from 2027-01-07", "--from"),
+    ("--return plays --to 2027-01-07T20:00:00", "--to"),
+    ("--return plays --from 2027-01-07T20:00:00Z --to 2027-01-07T21:00:00+01:00", "--to"),
+    ("--return plays --from 2027-01-07T20:00:00Z --to 2027-01-07T19:00:00Z", "--to"),
+    ("--from 2027-01-07T20:00:00Z", "--from"),
+    ("--to 2027-01-07T20:00:00Z", "--to"),
+  )
+  with_return_station(() => {
+    outcome = run_on_one_play(options)
+    expect (outcome.exit_code, outcome.stdout) == (2, "")
+    expect outcome.stderr.starts_with("aired: {name}")
+  })
+}

@@ -2,7 +2,9 @@
 import time
 import ./plays { Play }
 import ./replay { Track }
+import ./selection { Period }
 import ./songs { Song }
+import ./timeline { Timeline }
 import ./wiring { Wiring }
 
 pub type Form = plays | songs
@@ -54,4 +56,18 @@ pub fn songs_csv(tracks: [Track], returned: [Play]) -> Text {
   }
 
   csv
+}
+
+// Says where the logs don't cover the period.
+pub fn period_notices(period: Period, timeline: Timeline, offset: time.Offset) -> Text {
+  var notices = ""
+  if period.start is some(start) and timeline.start > start {
+    notices.add("Check the period: the logs begin at {time_text(timeline.start, offset)}\n")
+  }
+
+  if period.end is some(end) and timeline.end < end {
+    notices.add("Check the period: the logs end at {time_text(timeline.end, offset)}\n")
+  }
+
+  notices
 }
