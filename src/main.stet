@@ -12,9 +12,9 @@ import ./music_return { Form }
 import ./plays { DipLimit, Play, are_plays_of }
 import ./replay { Broadcast, is_on_air, is_replay }
 import ./report
-import ./selection { Period }
+import ./selection { Exclusions, Period }
 import ./timeline
-import ./wiring { Wiring }
+import ./wiring { PartId, Wiring }
 
 // Replays a station's logs through its wiring, and prints what went out on air.
 data Options {
@@ -24,9 +24,13 @@ data Options {
   form: Form?,                 // print the music return as CSV, in place of the playlist
   from: logs.Time?,            // return only plays that are first heard at or after this time
   to: logs.Time?,              // return only plays that are first heard before this time
+  not_music: List<Text>,       // leave this player's plays out of the return
+  shortest: Length?,           // leave out plays that were heard for less than this (0s by default)
 }
   where from is none or form is not none, "--from needs --return",
     to is none or form is not none, "--to needs --return",
+    not_music.is_empty() or form is not none, "--not-music needs --return",
+    shortest is none or form is not none, "--shortest needs --return",
     if from is some(start) and to is some(end) { start.at < end.at }, "--to isn't after --from"
 
 Options is cli.Cli {
@@ -35,12 +39,15 @@ Options is cli.Cli {
   longest_dip as "--dip LENGTH",
   form as "--return FORM",
   from as "--from TIME",
-  to as "--to TIME"
+  to as "--to TIME",
+  not_music as "--not-music PLAYER",
+  shortest as "--shortest LENGTH"
 }
 
 type LogFiles = List<cli.File> where it.size > 0
+type Length = Duration where it >= 0s, "can't be negative"
 
-type Failure = bad_input(LogLine) | unreadable(LogLine)
+type Failure = bad_input(LogLine) | unreadable(LogLine) | wrong_option(LogLine)
 
 // `text` is for standard output, and `notices` for standard error.
 type Output { text: Text, notices: Text = "" }
@@ -52,6 +59,11 @@ fn read(file: cli.File) -> List<u8> {
 
 fn mistake_in(file: cli.File, mistake: Mistake) -> Failure {
   :bad_input("{file}: line {mistake.line}: {system.unquoted_line(mistake.message)}")
+}
+
+fn not_music_player(station: Wiring, name: Str) -> PartId {
+  if station.find(name) is some(part) and station.parts[part].kind is :player { return part }
+  fail Failure.wrong_option("--not-music: the wiring has no player called {name}")
 }
 
 fn prepare_output(options: Options) -> Output {
@@ -84,6 +96,8 @@ fn prepare_output(options: Options) -> Output {
     fail mistake_in(options.wiring_file, mistake)
   }
 
+  not_music = options.not_music.map(name => not_music_player(station, name))
+
   var parsed = List<List<Event>>()
   for log, file in options.log_files {
     parsed.push(logs.parse(station, read(file), log) catch Mistake(mistake) {
@@ -110,14 +124,16 @@ fn prepare_output(options: Options) -> Output {
     else return Output { text: report.write(station, broadcast, aired, offset, log_names) }
 
   period = Period { start: options.from?.at, end: options.to?.at }
-  returned = aired.filter(play => period.has(play))
+  exclusions = Exclusions { not_music, shortest: options.shortest else 0s }
+  selected = selection.select(broadcast.tracks, aired, period, exclusions)
   return_offset = options.from?.offset else offset
   Output {
     text: match form {
-      :plays => music_return.plays_csv(station, broadcast.tracks, returned, return_offset)
-      :songs => music_return.songs_csv(broadcast.tracks, returned)
+      :plays => music_return.plays_csv(station, broadcast.tracks, selected.returned, return_offset)
+      :songs => music_return.songs_csv(broadcast.tracks, selected.returned)
     },
-    notices: music_return.period_notices(period, broadcast.timeline, return_offset)
+    notices: music_return.left_out_notices(selected)
+      + music_return.period_notices(period, broadcast.timeline, return_offset)
       + report.closing_lines(station, broadcast, aired, offset, log_names),
   }
 }
@@ -135,7 +151,7 @@ fn main() -> u8 {
   output = prepare_output(options) catch failure {
     return match failure {
       :bad_input(message) => io.report(1, "aired: {message}")
-      :unreadable(message) => io.report(2, "aired: {message}")
+      :unreadable(message) | :wrong_option(message) => io.report(2, "aired: {message}")
     }
   }
 

@@ -801,10 +801,89 @@ test "a wrong option is named, and no CSV is printed" with scenarios {
     ("--return plays --from 2027-01-07T20:00:00Z --to 2027-01-07T19:00:00Z", "--to"),
     ("--from 2027-01-07T20:00:00Z", "--from"),
     ("--to 2027-01-07T20:00:00Z", "--to"),
+    ("--return plays --not-music cd-fader", "--not-music"),
+    ("--return plays --not-music cd --not-music tape", "--not-music"),
+    ("--return plays --shortest 30", "--shortest"),
+    ("--return plays --shortest -1s", "--shortest"),
+    ("--return plays --shortest=-1us", "--shortest"),
+    ("--not-music carts", "--not-music"),
+    ("--shortest 0s", "--shortest"),
   )
   with_return_station(() => {
     outcome = run_on_one_play(options)
     expect (outcome.exit_code, outcome.stdout) == (2, "")
     expect outcome.stderr.starts_with("aired: {name}")
+  })
+}
+
+test "the period's plays that are left out are counted" with scenarios {
+  with_return_station(() => {
+    write_file(
+      "a.log",
+      """
+        2027-01-07T19:59:00Z cd-fader level 80
+        2027-01-07T19:59:00Z deck-fader level 80
+        2027-01-07T19:59:00Z carts play Early ID
+        2027-01-07T19:59:07Z carts stop
+        2027-01-07T20:00:00Z carts play Station ID
+        2027-01-07T20:00:07Z carts stop
+        2027-01-07T20:00:07Z deck play Advert - Union Bar
+        2027-01-07T20:00:47Z deck stop
+        2027-01-07T20:01:00Z cd play A - Slip
+        2027-01-07T20:01:01.5Z cd play B - Just Long Enough
+        2027-01-07T20:01:16.5Z cd-fader level 0
+        2027-01-07T20:01:19.5Z cd-fader level 80
+        2027-01-07T20:01:34.5Z cd play C - Short Without Its Dip
+        2027-01-07T20:01:50Z cd-fader level 0
+        2027-01-07T20:01:54Z cd-fader level 80
+        2027-01-07T20:02:06.5Z cd stop
+        """,
+    )
+    expect run_command(
+      "station.txt a.log --return songs --from 2027-01-07T20:00:00Z --not-music carts --not-music deck --shortest 30s"
+    )
+      == CommandResult {
+        stdout: """
+          artist,title,plays,seconds
+          B,Just Long Enough,1,30
+
+          """,
+        stderr: """
+          Plays left out as not music: 2 (47 s)
+          Plays left out as too short: 2 (29.5 s)
+
+          """,
+      }
+  })
+}
+
+test "notices come in order, and a play that's left out for both reasons counts once"
+    with scenarios {
+  with_return_station(() => {
+    write_file(
+      "a.log",
+      """
+        2027-01-07T20:00:00Z cd-fader level 80
+        2027-01-07T20:00:00Z carts play ID
+        2027-01-07T20:00:07Z carts play Lost
+        2027-01-07T20:00:07Z carts stop
+        2027-01-07T20:00:07Z cd play A\\B
+        2027-01-07T20:00:10.5Z cd-fader level 70
+        """,
+    )
+    period = "--from 2027-01-01T00:00:00Z --to 2027-02-01T00:00:00Z"
+    left_out = "--not-music carts --not-music carts --shortest 10s"
+    expect run_command("station.txt a.log --return plays {period} {left_out}") == CommandResult {
+      stdout: "start,artist,title,seconds,player\n",
+      stderr: """
+        Plays left out as not music: 1 (7 s)
+        Plays left out as too short: 1 (3.5 s)
+        Check the period: the logs begin at 2027-01-07T20:00:00+00:00
+        Check the period: the logs end at 2027-01-07T20:00:10.5+00:00
+        Still on air when the logs end: A\\B [cd]
+        Check a.log, line 3: Lost [carts] was started and stopped at the same time
+
+        """,
+    }
   })
 }

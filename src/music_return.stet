@@ -1,8 +1,8 @@
 // Writes the music return, which is the playlist's plays as CSV.
 import time
-import ./plays { Play }
+import ./plays { Play, Total }
 import ./replay { Track }
-import ./selection { Period }
+import ./selection { Period, Selection }
 import ./songs { Song }
 import ./timeline { Timeline }
 import ./wiring { Wiring }
@@ -56,6 +56,17 @@ pub fn songs_csv(tracks: [Track], returned: [Play]) -> Text {
   }
 
   csv
+}
+
+fn left_out_notice(reason: Str, left_out: [Play]) -> Text {
+  if left_out.is_empty() { return "" }
+  total = Total.of(left_out)
+  "Plays left out as {reason}: {total.plays} ({seconds_text(total.micros)} s)\n"
+}
+
+pub fn left_out_notices(selected: Selection) -> Text {
+  left_out_notice("not music", selected.not_music)
+    + left_out_notice("too short", selected.too_short)
 }
 
 // Says where the logs don't cover the period.
