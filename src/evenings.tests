@@ -1,11 +1,23 @@
 // Draws stations and evenings for the model, and writes them as files for the real code.
 import random
-import ./model { Cable, Entry, Evening, Style }
+import ./model { Cable, Entry, Evening, Request, Style }
 
 // The model reads each part's kind from its first letter.
 const sources: List<Text> = ["p1", "p2", "p3", "v1", "v2"]
 const others: List<Text> = ["f1", "f2", "f3", "m1", "s1", "s2"]
 const titles: List<Text> = ["Zombie", "Hyperballad", "Feeling Good"]
+
+const song_titles: List<Text> = [
+  "Can - Spoon",
+  "Can  -  Spoon",
+  "can - Spoon",
+  "Can - Spoon - Live",
+  "Édith Piaf - Milord",
+  `Earth, Wind & Fire - September (12" mix)`,
+  "Spoon",
+  "Top-of-hour ID",
+]
+
 const offsets: List<Int> = [0, 60, 345, -210]
 
 // The smallest step that an evening's clocks take.
@@ -100,6 +112,47 @@ pub fn crowded_evening(edit rng: random.Rng, tick: Tick) -> Evening {
   }
 
   evening
+}
+
+// Wires each player to one more part near the stream, so that there are many plays, and gives them
+// titles that a return has to split, quote and tell apart.
+pub fn with_songs(edit rng: random.Rng, take evening: Evening) -> Evening {
+  evening.cables.push(Cable { source: "f1", target: "stream" })
+  for source in ["p1", "p2", "p3"] {
+    evening.cables.push(Cable { source, target: pick(edit rng, ["f1", "stream"]) })
+  }
+
+  for edit entry in evening.entries {
+    if entry.verb == "play" { entry.value = pick(edit rng, song_titles) }
+  }
+
+  evening
+}
+
+// The time of an event, often the first or the last, or a microsecond to either side.
+pub fn random_time(edit rng: random.Rng, entries: [Entry]) -> Int {
+  (one, other) = (rng.below(entries.size), rng.below(entries.size))
+  entries[pick(edit rng, [0, entries.size - 1, one, other])].at + pick(edit rng, [-1, 0, 0, 1])
+}
+
+pub fn random_request(edit rng: random.Rng, entries: [Entry], tick: Tick) -> Request {
+  (one, other) = (random_time(edit rng, entries), random_time(edit rng, entries))
+  any_length = rng.below(10 * model.second / tick.micros) * tick.micros
+  Request {
+    from: if rng.below(3) == 0 { none } else { min(one, other) },
+    to: if rng.below(3) == 0 or one == other { none } else { max(one, other) },
+    offset: pick(edit rng, offsets),
+    not_music: List.filled_by(rng.below(3), _ => pick(edit rng, sources[..3])),
+    shortest: pick(edit rng, [0, tick.micros, 2 * tick.micros, 5 * model.second, any_length]),
+  }
+}
+
+pub fn return_options(request: Request) -> Text {
+  var options = request.not_music.map(player => "--not-music {player}")
+  if request.from is some(at) { options.push("--from {model.timestamp(at, request.offset)}") }
+  if request.to is some(at) { options.push("--to {model.timestamp(at, -60)}") }
+  if request.shortest > 0 { options.push("--shortest {request.shortest}us") }
+  options.join(" ")
 }
 
 // Deals the entries out among up to four logs, and shuffles each.

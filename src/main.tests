@@ -1,8 +1,9 @@
 // These tests run the real main on a simulated machine.
+import csv
 import random
 import server/scenarios { CommandResult, run_command, write_file }
 import ./evenings { Tick }
-import ./model { Evening }
+import ./model { Evening, Request }
 
 const station_file = """
   player cd -> cd-fader
@@ -885,5 +886,91 @@ test "notices come in order, and a play that's left out for both reasons counts 
 
         """,
     }
+  })
+}
+
+// Writes the station and its one log, and returns the evening with each entry's line.
+fn write_evening(drawn: Evening) -> Evening {
+  write_file("station", evenings.wiring_file(drawn))
+  write_file("log0", evenings.log_file(drawn.entries))
+  Evening { ..drawn, entries: model.merged([drawn.entries]) }
+}
+
+test "both forms of the return match a plain model" (seed: Int, tick: Tick) with scenarios {
+  var rng = random.new(seed)
+  dip = evenings.random_dip(edit rng, tick)
+  var drawn = evenings.random_evening(edit rng, tick, dip)
+  drawn = evenings.with_songs(edit rng, drawn)
+  if rng.below(4) == 0 { drawn = evenings.with_holes(edit rng, drawn, tick) }
+  request = evenings.random_request(edit rng, drawn.entries, tick)
+
+  with_tool(() => {
+    expected = write_evening(drawn).music_return(dip, request)
+    for (form, stdout) in [("plays", expected.plays), ("songs", expected.songs)] {
+      options = "--dip {dip}us --return {form} {evenings.return_options(request)}"
+      expect run_command("station log0 {options.trim()}")
+        == CommandResult { stdout, stderr: expected.notices }
+    }
+  })
+}
+
+// How many plays a return lists or counts as left out, and their microseconds. It reads only what
+// was printed.
+fn accounted_for(outcome: CommandResult, form: Str) -> (Int, Int) {
+  var plays = 0, micros = 0
+  for row in csv.rows(outcome.stdout, ',')[1..] {
+    plays += if form == "plays" { 1 } else { number_in(row[2]) }
+    micros += micros_in(row[3])
+  }
+
+  for line in outcome.stderr.lines().filter(line => line.starts_with("Plays left out")) {
+    [_, _, _, _, _, _, count, length, _] = line.words().list() else { panic("an odd notice") }
+    plays += number_in(count)
+    micros += micros_in(length.trim_prefix("("))
+  }
+
+  (plays, micros)
+}
+
+fn number_in(digits: Str) -> Int { digits.to_int() else panic("expected a number") }
+
+// Reads seconds, such as 3.5, or a playlist's LENGTH, such as 1:03.500.
+fn micros_in(length: Str) -> Int {
+  (whole, fraction) = length.cut('.')
+  var seconds = 0
+  for digits in whole.split(':') { seconds = seconds * 60 + number_in(digits) }
+  seconds * model.second + number_in((fraction else "").pad_end(6, '0'))
+}
+
+test "back-to-back returns add up to the playlist" (seed: Int, tick: Tick) with scenarios {
+  var rng = random.new(seed)
+  var drawn = evenings.random_evening(edit rng, tick, 5 * model.second)
+  drawn = evenings.with_songs(edit rng, drawn)
+  request = evenings.random_request(edit rng, drawn.entries, tick)
+  var borders = List.filled_by(3, _ => evenings.random_time(edit rng, drawn.entries)).sorted()
+  borders.dedup()
+
+  with_tool(() => {
+    _ = write_evening(drawn)
+    music = run_command("station log0").stdout.lines().filter_map(line => {
+      words = line.words().list()
+      if words.get(4) == "music" and words[0].starts_with("2027") {
+        micros_in(words[3])
+      } else {
+        none
+      }
+    })
+
+    var plays = 0, micros = 0
+    for at in 0..=borders.size {
+      period = Request { ..request, from: borders.get(at - 1), to: borders.get(at) }
+      options = evenings.return_options(period)
+      found = accounted_for(run_command("station log0 --return plays {options}"), "plays")
+      expect accounted_for(run_command("station log0 --return songs {options}"), "songs") == found
+      plays += found.0
+      micros += found.1
+    }
+
+    expect (plays, micros) == (music.size, music.sum())
   })
 }

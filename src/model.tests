@@ -179,20 +179,25 @@ fn time_in(slots: [Slot], is_counted: fn(Slot) -> Bool) -> Int {
   slots.sum(slot => if is_counted(slot) { slot.end - slot.start } else { 0 })
 }
 
-// The row of the play that begins at `start`, if one does.
-fn Style.play_row(self, slots: [Slot], start: Int, track: Source, dip: Int) -> Row? {
+data Play { track: Source, start: Int, end: Int, audible: Int }
+
+// The play that begins at `start`, if one does.
+fn play_from(slots: [Slot], start: Int, track: Source, dip: Int) -> Play? {
   heard = slots.filter(slot => slot.tracks.has(track))
   if heard.any(slot => slot.start < start and start - slot.end <= dip) { return none }
   var end = start
   while heard.first_where(slot => end <= slot.start <= end + dip) is some(next) { end = next.end }
-  audible = time_in(heard, slot => start <= slot.start < end)
-  dips = if audible == end - start {
-    ""
-  } else {
-    ", not counting {@length(end - start - audible)} of dips"
-  }
+  Play { track, start, end, audible: time_in(heard, slot => start <= slot.start < end) }
+}
 
-  @row(start, end, audible, "music {track.name}{dips}")
+fn plays_beginning(slots: [Slot], slot: Slot, dip: Int) -> List<Play> {
+  slot.tracks.filter_map(track => play_from(slots, slot.start, track, dip))
+}
+
+fn Style.play_row(self, play: Play) -> Row {
+  lost = play.end - play.start - play.audible
+  dips = if lost == 0 { "" } else { ", not counting {@length(lost)} of dips" }
+  @row(play.start, play.end, play.audible, "music {play.track.name}{dips}")
 }
 
 // What a slot has apart from plain music.
@@ -258,12 +263,16 @@ fn Evening.false_starts(self) -> List<Text> {
   warnings
 }
 
-// The lines of the report, with single spaces.
-pub fn Evening.report(self, dip: Int) -> List<Text> {
+fn Evening.slots(self) -> List<Slot> {
   var instants = @entries.map(entry => entry.at)
   instants.dedup()
-  (start, end) = (instants[0], instants[instants.size - 1])
-  slots = List.filled_by(instants.size - 1, at => @listen(instants[at], instants[at + 1]))
+  List.filled_by(instants.size - 1, at => @listen(instants[at], instants[at + 1]))
+}
+
+// The lines of the report, with single spaces.
+pub fn Evening.report(self, dip: Int) -> List<Text> {
+  (start, end) = (@entries[0].at, @entries[@entries.size - 1].at)
+  slots = @slots()
   style = Style { offset: @entries[0].offset, places: places_needed(slots, start, end) }
   var lines: List<Text> = [
     "As aired from {style.date_and_clock(start)} to {style.date_and_clock(end)} (UTC{style.zone()})",
@@ -272,7 +281,7 @@ pub fn Evening.report(self, dip: Int) -> List<Text> {
 
   var rows = List<Row>(), plays = 0
   for at, slot in slots {
-    play_rows = slot.tracks.filter_map(track => style.play_row(slots, slot.start, track, dip))
+    play_rows = plays_beginning(slots, slot, dip).map(play => style.play_row(play))
     plays += play_rows.size
     rows += play_rows
     if style.other_row(slots, at) is some(row) { rows.push(row) }
@@ -296,4 +305,94 @@ pub fn Evening.report(self, dip: Int) -> List<Text> {
   names = last.tracks.map(track => track.name) + last.mics
   lines += names.map(name => "Still on air when the logs end: {name}")
   lines + @false_starts() + rows.filter_map(row => row.warning)
+}
+
+// The options of a return. `offset` is that of `from`.
+pub data Request { from: Int?, to: Int?, offset: Int, not_music: List<Text>, shortest: Int }
+
+// Both forms of a return, and the notices that go with either.
+pub data Return { plays: Text, songs: Text, notices: Text }
+
+fn decimals(micros: Int) -> Text {
+  var digits = ".{(micros % second).zero_pad(6)}"
+  while digits.ends_with("0") { digits.truncate(digits.size - 1) }
+  digits.trim_suffix(".")
+}
+
+fn seconds(micros: Int) -> Text { "{micros / second}{decimals(micros)}" }
+
+pub fn timestamp(at: Int, offset: Int) -> Text {
+  style = Style { offset, places: 0 }
+  style.date_and_clock(at).replace(" ", "T") + decimals(at) + style.zone()
+}
+
+fn field(text: Str) -> Text {
+  doubled = text.split('"').list().join(`""`)
+  if doubled == text and not text.contains(",") { text } else { `"` + doubled + `"` }
+}
+
+fn Evening.song(self, play: Play) -> (Text, Text) {
+  pieces = @entries[play.track.start].value.split_text(" - ").list()
+  if pieces.size == 1 { return ("", pieces[0]) }
+  (pieces[0].trim(), pieces[1..].join(" - ").trim())
+}
+
+fn Evening.player(self, play: Play) -> Text { @entries[play.track.start].part }
+
+fn Evening.songs_form(self, returned: [Play]) -> Text {
+  var songs = List<(Text, Text)>(), text = "artist,title,plays,seconds\n"
+  for play in returned { songs.push_unique(@song(play)) }
+  songs.sort_by(((artist, title)) => (artist.char_list(), title.char_list()))
+  for count in reverse 1..=returned.size {
+    for song in songs {
+      own = returned.filter(play => @song(play) == song)
+      if own.size != count { continue }
+      length = seconds(own.sum(play => play.audible))
+      text.add("{field(song.0)},{field(song.1)},{count},{length}\n")
+    }
+  }
+
+  text
+}
+
+pub fn Evening.music_return(self, dip: Int, request: Request) -> Return {
+  slots = @slots()
+  (first, last) = (@entries[0].at, @entries[@entries.size - 1].at)
+  (from, to) = (request.from else first, request.to else last)
+  offset = if request.from is none { @entries[0].offset } else { request.offset }
+  in_period = slots
+    .flat_map(slot => plays_beginning(slots, slot, dip))
+    .filter(play => from <= play.start < to)
+  not_music = in_period.filter(play => request.not_music.has(@player(play)))
+  too_short = in_period.filter(play => play.audible < request.shortest and not not_music.has(play))
+  returned = in_period.filter(play => not not_music.has(play) and not too_short.has(play))
+
+  var plays = "start,artist,title,seconds,player\n"
+  for play in returned {
+    (artist, title) = @song(play)
+    plays.add("{timestamp(play.start, offset)},{field(artist)},{field(title)},")
+    plays.add("{seconds(play.audible)},{@player(play)}\n")
+  }
+
+  var notices = ""
+  for (reason, left_out) in [("not music", not_music), ("too short", too_short)] {
+    length = seconds(left_out.sum(play => play.audible))
+    if left_out.size > 0 {
+      notices.add("Plays left out as {reason}: {left_out.size} ({length} s)\n")
+    }
+  }
+
+  if first > from {
+    notices.add("Check the period: the logs begin at {timestamp(first, offset)}\n")
+  }
+
+  if last < to {
+    notices.add("Check the period: the logs end at {timestamp(last, offset)}\n")
+  }
+
+  for line in @report(dip) {
+    if line.starts_with("Still on air") or line.starts_with("Check") { notices.add("{line}\n") }
+  }
+
+  Return { plays, songs: @songs_form(returned), notices }
 }
