@@ -88,6 +88,41 @@ fn prepare_output(options: Options) -> Output {
       )
   }
 
+  // A return is chosen from those same plays, by the period and the length that were given.
+  claim before selection.select(tracks, aired, period, exclusions) {
+    last wiring.parse returned station
+      and last logs.merge returned events
+      and replay.are_tracks_of(events, tracks)
+      and are_plays_of(
+        aired,
+        options.longest_dip,
+        (track, moment) => is_on_air(station, events, track, moment),
+      )
+      and period == Period { start: options.from?.at, end: options.to?.at }
+      and exclusions.shortest == (options.shortest else 0s)
+  }
+
+  // Either form, and the count of what's left out, is written from that one choice.
+  claim before music_return.plays_csv(_, _, returned, _) {
+    last selection.select returned selected and returned == selected.returned
+  }
+
+  claim before music_return.songs_csv(_, returned) {
+    last selection.select returned selected and returned == selected.returned
+  }
+
+  claim before music_return.left_out_notices(counted) {
+    last selection.select returned selected and counted == selected
+  }
+
+  claim if succeeds and options.form == :plays {
+    last music_return.plays_csv returned text and result.text == text
+  }
+
+  claim if succeeds and options.form == :songs {
+    last music_return.songs_csv returned text and result.text == text
+  }
+
   claim if succeeds and options.form is none {
     last report.write returned text and result.text == text
   }
