@@ -14,6 +14,8 @@ pub type DipLimit = Duration where it >= 0s, "can't be negative"
 pub data Total { plays: Size, micros: i128 }
 
 pub fn Total.of(plays: [Play]) -> Total {
+  claim result.plays == plays.size and result.micros == plays.sum(play => play.audible.micros())
+
   Total { plays: plays.size, micros: plays.sum(play => i128(play.audible.micros())) }
 }
 
