@@ -9,10 +9,23 @@ diff "$example/playlist.txt" out
 cat "$example"/*.log | "$PROGRAM" "$example/station.txt" /dev/stdin > out
 diff "$example/playlist.txt" out
 
-# It fails if it can't write the playlist.
+"$PROGRAM" "$example/station.txt" "$example"/*.log --return plays \
+  --from 2027-01-01T00:00:00Z --to 2027-02-01T00:00:00Z > out 2> err
+diff "$example/january.csv" out
+diff - err <<'END'
+Check the period: the logs begin at 2027-01-07T20:00:00+00:00
+Check the period: the logs end at 2027-01-07T20:21:00+00:00
+END
+
+# It fails if it can't write the playlist or the return.
 if [ -c /dev/full ]; then
   code=0
   "$PROGRAM" "$example/station.txt" "$example"/*.log > /dev/full 2> err || code=$?
   [ "$code" = 2 ]
   grep -q 'the playlist is incomplete' err
+
+  code=0
+  "$PROGRAM" "$example/station.txt" "$example"/*.log --return songs > /dev/full 2> err || code=$?
+  [ "$code" = 2 ]
+  grep -q 'the return is incomplete' err
 fi

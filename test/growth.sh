@@ -31,8 +31,17 @@ check() {
   grep -q "^Music ($4)" out
 }
 
-# One talk-over has every track.
+# Prints a return of the last check's log.
+check_return() {
+  timeout 30 "$PROGRAM" --return "$1" station log > out 2> err ||
+    { echo "failed or took over 30 s: --return $1"; exit 1; }
+  [ "$(grep -c '' out)" = "$2" ]
+}
+
+# One talk-over has every track, and each is a song of its own.
 check 'host on' 'cd play #' 'cd play #' '700,799 plays'
+check_return plays 700800
+check_return songs 700800
 
 # One play has every dip.
 check 'cd play A' 'cd-fader level 0' 'cd-fader level 80' '1 play'
@@ -50,3 +59,5 @@ check 'cd-fader level 0' 'cd play #' 'cd play #' '0 plays'
 check 'host off' 'cd play #;cd stop' 'cd play #;cd stop' '0 plays'
 [ "$(grep -c '^Check log, line' out)" = 700800 ]
 [ "$(grep -c '^Check for missing events' out)" = 1 ]
+check_return plays 1
+[ "$(grep -c '^Check' err)" = 700801 ]

@@ -53,3 +53,16 @@ Silence                     340:40:00
 END
 [ "$(grep -c 'fader cd-fader closed' out)" = 175200 ]
 [ "$(grep -c Preview out)" = 0 ]
+
+# February's return, with every title a song of its own.
+february() {
+  "$PROGRAM" station players desk switch --return "$1" \
+    --from 2027-02-01T00:00:00Z --to 2027-03-01T00:00:00Z > out 2> err
+  [ ! -s err ]
+  [ "$(awk -F, 'NR > 1 { lines++; seconds += $4 } END { print lines, seconds }' out)" = '13440 2325120' ]
+}
+
+february plays
+[ "$(sed -n 2p out)" = '2027-02-01T00:00:00+00:00,Artist,Track 14881,173,cd' ]
+february songs
+[ "$(sed -n 2p out)" = 'Artist,Track 14881,1,173' ]
