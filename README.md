@@ -79,8 +79,61 @@ A report with no warnings can still be wrong. They miss:
 - other swaps of events that have the same time, such as two fader levels or two `play`s
 - an event that has run into the end of a comment, unless losing it makes a long row
 
+## The music return
+`--return` prints CSV in place of the playlist. Give it all of the logs, since earlier ones say how
+things were set, and choose the period with options. This is January's:
+
+    tmp/aired example/station.txt example/*.log --return plays \
+      --from 2027-01-01T00:00:00Z --to 2027-02-01T00:00:00Z > january.csv
+
+```text
+start,artist,title,seconds,player
+2027-01-07T20:00:00+00:00,Nina Simone,Feeling Good,173,cd
+2027-01-07T20:02:45+00:00,Björk,Hyperballad,319,deck
+2027-01-07T20:08:50+00:00,Fela Kuti,Zombie,730,laptop
+```
+
+`--return songs` adds up the same plays. Songs with more plays go first, and ties go by artist and
+then title, in order of Unicode code points.
+
+```text
+artist,title,plays,seconds
+Björk,Hyperballad,1,319
+Fela Kuti,Zombie,1,730
+Nina Simone,Feeling Good,1,173
+```
+
+| Option | What it does |
+|-|-|
+| `--from TIME` | Keeps the plays that are first heard at or after this time, which is written as in the logs. The return's times have its offset, or else the playlist's. |
+| `--to TIME` | Keeps the plays that are first heard before this time. Each counts whole, even if it ends later, so one month's `--to` is the next one's `--from`. |
+| `--not-music PLAYER` | Leaves out this player's plays, such as station IDs. It may be repeated. |
+| `--shortest LENGTH` | Leaves out plays with less audible time than this, such as `30s`. It's 0s by default. |
+
+`seconds` is the audible time, without dips, and isn't rounded. A title is split into artist and
+title at its first ` - `, and with none the artist is empty.
+
+Plays are of one song only if artist and title are printed exactly alike. **So a song that's spelled
+two ways is two songs,** even if just a capital letter differs. Fields are written as they are, so
+have a spreadsheet import the artist and the title as UTF-8 text. Otherwise it may take one such as
+`=1` or `1-2` for a formula or a date.
+
+Notices go to standard error, and the exit code stays 0. They count the period's plays that were
+left out, and say if the logs begin after `--from` or end before `--to`:
+
+```text
+Plays left out as not music: 284 (1988 s)
+Plays left out as too short: 2 (3.5 s)
+Check the period: the logs begin at 2027-01-07T20:00:00+00:00
+Check the period: the logs end at 2027-01-07T20:21:00+00:00
+```
+
+A play that's both counts as not music. The playlist's "Still on air" lines and its warnings follow,
+whatever the period. A mistake in a log stops the run, even outside the period.
+
 ## What's proved, and what's tested
-The proofs start from the wiring and the events as they were read, and end at the report's rows.
+The proofs start from the wiring and the events as they were read, and end at the report's rows,
+or at the plays and songs of a return.
 Proved, for any station and any logs, to the microsecond:
 - No line of a log is skipped. Each one that isn't blank or a comment gives an event, or else the
   run fails and no playlist is printed.
@@ -106,6 +159,13 @@ Proved, for any station and any logs, to the microsecond:
   mics. One is a talk-over just when there was music.
 - The totals of music, of talk over it and of silence count each of their seconds once. Music, talk
   and silence add up to the whole time of the report.
+- A return is chosen from those same plays, so it has no preview. It has just the period's plays
+  that are music and are long enough, each whole. The period's other plays are set aside as not
+  music, or else as too short.
+- Over back-to-back periods that cover the logs, with the other options alike, each play is returned
+  or set aside exactly once, with all of its audible seconds.
+- Both forms of a return are written from that one choice. The songs add up to its plays and its
+  seconds. Each song is listed once, in order, with just its own plays.
 
 Only tested:
 - Reading the options and the right files, what each line means, that a valid line is accepted, and
@@ -117,15 +177,18 @@ Only tested:
 - That a silence gets another row only when its cause changes, and so never for an idle mic.
 - Turning rows, causes, talks and totals into text, and what's said to be still on air.
 - Printing the warnings, with the right log's name, and which rows get one for their length.
+- Finding the players that `--not-music` names, and splitting a title, which decides a play's song.
+- Writing a return's plays, songs and notices as text, and that its plays are in the playlist's order.
 
-For those, whole reports are compared with a separate, plain model. It's given random stations, and
-logs that are shuffled or have fractions of a second, several offsets, repeated titles, crowded
-instants or long holes.
+For those, whole reports and returns are compared with a separate, plain model. It's given random
+stations, and logs that are shuffled or have fractions of a second, several offsets, repeated titles,
+crowded instants or long holes.
 
 It isn't proved that every run finishes, or that none panics. Indexes and the like are checked at
 run time, where a failure would stop the program before it prints.
 
-A script also runs a year of logs. Its 2.1 million events take about 2 seconds and 600 MB of memory.
+A script also runs a year of logs. Its 2.1 million events take about 2 seconds and 430 MB of memory,
+and a return of them takes no more.
 Silences cost more when they have many causes, since each one is explained. With 8 mics left on
 behind closed faders in four studios, and a silence after every track, a year's 350,000 events took
 under a second and 300 MB.
