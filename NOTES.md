@@ -68,7 +68,7 @@
   character they have, or in an invisible direction mark, are one song.
 - Only ordinary spaces are trimmed from an artist or a title. A no-break space stays.
 - `--from` and `--to` are read just as a log's times are: to the microsecond, and with a leap second
-  taking no time.
+  taking no time. They may also have a space in place of the `T`.
 - The times in the notices about the period have the return's offset. The warnings keep the
   playlist's offset and decimals.
 - A time that the return's offset would put outside the years 0 to 9999 is written in UTC.

@@ -178,11 +178,11 @@ Only tested:
 - Turning rows, causes, talks and totals into text, and what's said to be still on air.
 - Printing the warnings, with the right log's name, and which rows get one for their length.
 - Finding the players that `--not-music` names, and splitting a title, which decides a play's song.
-- Writing a return's plays, songs and notices as text, and that its plays are in the playlist's order.
+- Writing a return's plays, songs and notices as text, and that its plays keep the playlist's order.
 
 For those, whole reports and returns are compared with a separate, plain model. It's given random
-stations, and logs that are shuffled or have fractions of a second, several offsets, repeated titles,
-crowded instants or long holes.
+stations, and logs that are shuffled or have fractions of a second, several offsets, repeated
+titles, crowded instants or long holes.
 
 It isn't proved that every run finishes, or that none panics. Indexes and the like are checked at
 run time, where a failure would stop the program before it prints.
