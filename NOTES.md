@@ -1,9 +1,10 @@
 # Notes
 
 ## Open questions about the spec
-- Should the return guard against formulas? A spreadsheet may run an artist or a title that begins
-  with `=`, `+`, `-` or `@`, or turn one such as `1-2` into a date. The ticket gives each field
-  exactly, so nothing is added to them, and README.md says to import those columns as text.
+- Should a segue keep its row if a closed fader or switch caused it, as when a track is faded up a
+  second late? SPEC.md has the playlist name what's behind each silence, but `--segue`'s ticket
+  makes no exception for a cause. So that's a segue too, and its cause is only printed without
+  `--segue`.
 
 ## Rules that must always hold
 1. A track counts only while it is playing and an open path connects it to the stream. A preview in
@@ -12,14 +13,18 @@
 3. Tracks that overlap each keep all of their audible seconds.
 4. Total airtime counts each second once: music, talk and silence add up to the time that the logs
    cover.
-5. Every silence is listed. It names every playing track and every mic that one move would put on
-   air, with the closed faders or switches that block each. An open one is never blamed.
+5. Every silence is listed, unless it's in a segue, which is noted once on the play before it. A
+   silence's row names every playing track and every mic that one move would put on air, with the
+   closed faders or switches that block each. An open one is never blamed.
 6. A line that can't be understood stops the report. It is never skipped.
 7. No track is started and stopped at the same time without a warning, and no warning changes a row
    or a total.
 8. Over back-to-back periods that cover the logs, each play of the playlist is returned, or counted
    as left out, exactly once, with all of its audible seconds. No preview ever is.
 9. With the same options, both forms of the return have the same plays and seconds.
+10. `--segue` changes no play's or talk's START, END or LENGTH, and never joins two plays.
+11. The heading, the totals, the "Still on air" lines and the warnings are the same with `--segue`
+    as without it.
 
 ## Other rules
 - Wiring and logs are in the program's own formats, which README.md gives. Others have to be
@@ -43,8 +48,8 @@
 - Logs with no events at all are a mistake.
 - Signs of a damaged file are mistakes too: a zero byte, or a title that ends with a whole event
   (a time, a part and what it did), as when a line break is lost.
-- Every silence is listed, however short, and gets another line whenever its cause changes. That
-  includes starting a cut-off title again, though both lines then read the same.
+- Every silence outside a segue is listed, however short, and gets another line whenever its cause
+  changes. That includes starting a cut-off title again, though both lines then read the same.
 - A silence names every playing track, preview or not, however much blocks it. It names every mic
   that's on, unless the mic is idle: it's wired to the stream, but even its least blocked route has
   two or more faders or switches in the way.
@@ -62,6 +67,15 @@
 - Times are read to the microsecond. Fractions of a second are shown only if the report needs them.
 - A leap second (`23:59:60`) takes no time: its events all happen as the next second begins. So a
   track that's started and stopped within one gets a warning.
+
+## Other rules of segues
+- A gap is judged whole, however often its cause changes, so all of its rows go or none does.
+- A gap between two plays is a segue even if a third play is in a dip throughout it, or if the two
+  are halves of one track that was away for longer than `--dip`.
+- A silence of more than an hour gets its warning even if it's in a segue, and so has no row.
+- Times keep the decimals that they have without `--segue`, even if only a segue's rows needed them.
+- `--segue 0s` is refused with `--return`, like any other length. If `--segue` is given twice, the
+  last counts.
 
 ## Other rules of the return
 - A title is split as the playlist prints it, so two titles that differ only in which control
