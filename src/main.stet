@@ -21,13 +21,15 @@ data Options {
   wiring_file: cli.File,       // the station's parts and wires
   log_files: LogFiles,         // events of players, faders, mics and switches
   longest_dip: DipLimit = 5s,  // the longest gap that doesn't split a play
+  longest_segue: Length?,      // the longest gap between plays that gets no row (0s by default)
   form: Form?,                 // print the music return as CSV, in place of the playlist
   from: logs.Time?,            // return only plays that are first heard at or after this time
   to: logs.Time?,              // return only plays that are first heard before this time
   not_music: List<Text>,       // leave this player's plays out of the return
   shortest: Length?,           // leave out plays that were heard for less than this (0s by default)
 }
-  where from is none or form is not none, "--from needs --return",
+  where longest_segue is none or form is none, "--segue can't be used with --return",
+    from is none or form is not none, "--from needs --return",
     to is none or form is not none, "--to needs --return",
     not_music.is_empty() or form is not none, "--not-music needs --return",
     shortest is none or form is not none, "--shortest needs --return",
@@ -37,6 +39,7 @@ Options is cli.Cli {
   wiring_file as "WIRING",
   log_files as "LOG",
   longest_dip as "--dip LENGTH",
+  longest_segue as "--segue LENGTH",
   form as "--return FORM",
   from as "--from TIME",
   to as "--to TIME",
@@ -77,7 +80,7 @@ fn prepare_output(options: Options) -> Output {
   }
 
   // The plays that are reported are just those that the merged logs put on air.
-  claim before report.write(station, broadcast, aired, _, _) {
+  claim before report.write(station, broadcast, aired, _, _, _) {
     (last wiring.parse returned wired and wired == station)
       and last logs.merge returned events
       and is_replay(station, events, broadcast)
@@ -155,8 +158,12 @@ fn prepare_output(options: Options) -> Output {
   proof plays_follow_the_logs(station, events, broadcast, options.longest_dip, aired)
   log_names: List<Text> = options.log_files.map(file => file.text())
   offset = events[0].offset
-  form = options.form
-    else return Output { text: report.write(station, broadcast, aired, offset, log_names) }
+  form = options.form else {
+    longest_segue = options.longest_segue else 0s
+    return Output {
+      text: report.write(station, broadcast, aired, longest_segue, offset, log_names),
+    }
+  }
 
   period = Period { start: options.from?.at, end: options.to?.at }
   exclusions = Exclusions { not_music, shortest: options.shortest else 0s }

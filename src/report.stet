@@ -7,6 +7,7 @@ import ./notation { Notation }
 import ./plays { Play }
 import ./replay { Broadcast }
 import ./routing { TrackId }
+import ./segues { Segues }
 import ./talk { Talk }
 import ./timeline { Span, Stretch }
 import ./wiring { PartId, Wiring }
@@ -141,6 +142,19 @@ fn Report.rows(self, aired: [Play]) -> List<Row> {
   rows
 }
 
+// Drops the rows of each segue, and notes it on the last row of music that ends as it begins.
+fn Report.fold_segues(self, take rows: List<Row>, found: Segues) -> List<Row> {
+  var noted = Set<Moment>()
+  for edit row in reverse rows {
+    if row.what == "music" and found.get(row.span.end) is some(gap) and noted.add(row.span.end) {
+      row.details.add(", then a gap of {@notation.length(gap.length())}")
+    }
+  }
+
+  rows.retain(row => row.what != "silence" or not found.has(row.span.start))
+  rows
+}
+
 fn Report.playlist(self, take rows: List<Row>) -> Text {
   var cells: List<List<Text>> = [["START", "END", "LENGTH", "WHAT", "DETAILS"]]
   for row in take rows {
@@ -203,6 +217,7 @@ pub fn write(
   station: Wiring,
   broadcast: Broadcast,
   aired: [Play],
+  longest_segue: Duration,
   offset: time.Offset,
   log_names: [Text],
 ) -> Text {
@@ -212,10 +227,11 @@ pub fn write(
 
   report = Report { station, broadcast, log_names, notation: Notation(broadcast.timeline, offset) }
   rows = report.rows(aired)
-  warnings = report.warnings(rows)
+  warnings = report.warnings(rows)  // A long silence gets its warning even if it's in a segue.
+  found = segues.find(broadcast.timeline, aired, longest_segue)
   sections: List<Text> = [
     report.heading(),
-    report.playlist(rows),
+    report.playlist(report.fold_segues(rows, found)),
     report.totals(aired),
     report.still_on_air(),
     warnings,

@@ -7,7 +7,7 @@ import ./model { Evening }
 // Returns each silence's length and reasons.
 fn silences_in(events: [Str]) -> List<Text> {
   broadcast = broadcast_of(events)
-  write(test_station(), broadcast, plays.find(broadcast.timeline, 5s), 0, ["log"])
+  write(test_station(), broadcast, plays.find(broadcast.timeline, 5s), 0s, 0, ["log"])
     .lines()
     .filter_map(line => {
       (times, reasons) = line.cut_text("  silence  ")
@@ -78,7 +78,7 @@ fn expect_report_of_model(drawn: Evening, dip: Int) {
   broadcast = replay.run(station, logs.merge(parsed))
   aired = plays.find(broadcast.timeline, dip * 1us)
   log_names = List.filled_by(by_part.size, log => "log{log}")
-  printed = write(station, broadcast, aired, evening.entries[0].offset, log_names)
+  printed = write(station, broadcast, aired, 0s, evening.entries[0].offset, log_names)
   expect evenings.single_spaced(printed) == evening.report(dip)
 }
 
