@@ -114,6 +114,23 @@ pub fn crowded_evening(edit rng: random.Rng, tick: Tick) -> Evening {
   evening
 }
 
+// Two players and a mic share one fader, so there are many gaps, with and without causes, and plays
+// often end together.
+pub fn gappy_evening(edit rng: random.Rng, tick: Tick, longest_segue: Int) -> Evening {
+  var cables = sources.map(source => Cable { source, target: "f1" })
+  cables.push(Cable { source: "f1", target: "stream" })
+  var at = 20 * 3600 * model.second
+  var evening = Evening { parts: sources + ["f1"], cables, entries: [] }
+  while evening.entries.size < 60 {
+    part = pick(edit rng, ["p1", "p1", "p2", "p2", "f1", "f1", "v1"])
+    (verb, value) = evening.random_action(edit rng, part) else continue
+    evening.entries.push(Entry { at, offset: 0, part, verb, value })
+    at += random_wait(edit rng, tick.micros, longest_segue)
+  }
+
+  evening
+}
+
 // Wires each player to one more part near the stream, so that there are many plays, and gives them
 // titles that a return has to split, quote and tell apart.
 pub fn with_songs(edit rng: random.Rng, take evening: Evening) -> Evening {

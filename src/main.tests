@@ -1264,3 +1264,38 @@ test "--help describes --segue" with scenarios {
       .contains("--segue LENGTH      the longest gap between plays")
   })
 }
+
+fn is_silence_row(line: Str) -> Bool { line.words().get(4) == "silence" }
+
+// The time that a playlist's rows of silence and its notes of gaps add up to.
+fn silence_shown(lines: [Text]) -> Int {
+  lines.sum(line => if is_silence_row(line) {
+    micros_in(line.words().list()[3])
+  } else {
+    micros_in(line.cut_text(", then a gap of ").1 else "0")
+  })
+}
+
+fn without_silences(lines: [Text]) -> List<Text> {
+  lines.filter(line => not is_silence_row(line)).map(line => line.cut_text(", then a gap of ").0)
+}
+
+test "--segue only moves silence from rows to notes" (seed: Int, tick: Tick) with scenarios {
+  var rng = random.new(seed)
+  dip = evenings.random_dip(edit rng, tick)
+  longest_segue = if rng.below(2) == 0 { 5 * model.second } else { 30 * model.hour }
+  var drawn = evenings.gappy_evening(edit rng, tick, 5 * model.second)
+  drawn = evenings.with_holes(edit rng, drawn, tick)
+
+  with_tool(() => {
+    _ = write_evening(drawn)
+    plain = evenings.single_spaced(run_command("station log0 --dip {dip}us").stdout)
+    outcome = run_command("station log0 --dip {dip}us --segue {longest_segue}us")
+    expect (outcome.exit_code, outcome.stderr) == (0, "")
+
+    folded = evenings.single_spaced(outcome.stdout)
+    expect without_silences(folded) == without_silences(plain)
+    expect folded.filter(is_silence_row).all(row => plain.has(row))
+    expect silence_shown(folded) == silence_shown(plain)
+  })
+}

@@ -194,10 +194,23 @@ fn plays_beginning(slots: [Slot], slot: Slot, dip: Int) -> List<Play> {
   slot.tracks.filter_map(track => play_from(slots, slot.start, track, dip))
 }
 
-fn Style.play_row(self, play: Play) -> Row {
+data Gap { start: Int, end: Int }
+
+// The whole gap that a slot is in, if that's a segue.
+fn segue_around(slots: [Slot], aired: [Play], slot: Slot, longest: Int) -> Gap? {
+  heard = slots.filter(other => other.tracks.size + other.mics.size > 0)
+  if heard.has(slot) { return none }
+  start = (try heard.last_where(other => other.start < slot.start)).end
+  end = (try heard.first_where(other => other.start > slot.start)).start
+  is_between_plays = aired.any(play => play.end == start) and aired.any(play => play.start == end)
+  if is_between_plays and end - start <= longest { Gap { start, end } } else { none }
+}
+
+fn Style.play_row(self, play: Play, segue: Gap?) -> Row {
   lost = play.end - play.start - play.audible
   dips = if lost == 0 { "" } else { ", not counting {@length(lost)} of dips" }
-  @row(play.start, play.end, play.audible, "music {play.track.name}{dips}")
+  note = if segue is some(gap) { ", then a gap of {@length(gap.end - gap.start)}" } else { "" }
+  @row(play.start, play.end, play.audible, "music {play.track.name}{dips}{note}")
 }
 
 // What a slot has apart from plain music.
@@ -270,7 +283,7 @@ fn Evening.slots(self) -> List<Slot> {
 }
 
 // The lines of the report, with single spaces.
-pub fn Evening.report(self, dip: Int) -> List<Text> {
+pub fn Evening.report(self, dip: Int, longest_segue: Int = 0) -> List<Text> {
   (start, end) = (@entries[0].at, @entries[@entries.size - 1].at)
   slots = @slots()
   style = Style { offset: @entries[0].offset, places: places_needed(slots, start, end) }
@@ -279,21 +292,29 @@ pub fn Evening.report(self, dip: Int) -> List<Text> {
     "START END LENGTH WHAT DETAILS",
   ]
 
-  var rows = List<Row>(), plays = 0
+  aired = slots.flat_map(slot => plays_beginning(slots, slot, dip))
+  segues = slots.filter_map(slot => segue_around(slots, aired, slot, longest_segue))
+  var rows = List<Row>()
   for at, slot in slots {
-    play_rows = plays_beginning(slots, slot, dip).map(play => style.play_row(play))
-    plays += play_rows.size
-    rows += play_rows
-    if style.other_row(slots, at) is some(row) { rows.push(row) }
+    for play in aired.filter(play => play.start == slot.start) {
+      is_last = aired.last_where(other => other.end == play.end) == play
+      row = style.play_row(play, segues.first_where(gap => is_last and gap.start == play.end))
+      rows.push(row)
+      lines.push(row.line)
+    }
+
+    if style.other_row(slots, at) is some(row) {
+      rows.push(row)
+      if not segues.any(gap => gap.start <= slot.start < gap.end) { lines.push(row.line) }
+    }
   }
 
-  lines += rows.map(row => row.line)
   music = time_in(slots, slot => not slot.tracks.is_empty())
   overlap = time_in(slots, slot => slot.tracks.size > 1)
   talk_over = time_in(slots, slot => not slot.tracks.is_empty() and not slot.mics.is_empty())
   silence = time_in(slots, slot => slot.tracks.is_empty() and slot.mics.is_empty())
   lines += [
-    "Music ({plays.with_noun("play", "plays")}) {style.length(music)}",
+    "Music ({aired.size.with_noun("play", "plays")}) {style.length(music)}",
     "with tracks overlapping {style.length(overlap)}",
     "with talk over it {style.length(talk_over)}",
     "Talk without music {style.length(end - start - music - silence)}",

@@ -67,7 +67,7 @@ test "a closed fader isn't a silence while something else is on air" {
   expect silences_in(["0 guest on", "1 cd play A", "9 guest off"]).is_empty()
 }
 
-fn expect_report_of_model(drawn: Evening, dip: Int) {
+fn expect_report_of_model(drawn: Evening, dip: Int, longest_segue: Int = 0) {
   // Each part has a log of its own.
   by_part = drawn.parts.map(part => drawn.entries.filter(entry => entry.part == part))
   evening = Evening { ..drawn, entries: model.merged(by_part) }
@@ -78,8 +78,9 @@ fn expect_report_of_model(drawn: Evening, dip: Int) {
   broadcast = replay.run(station, logs.merge(parsed))
   aired = plays.find(broadcast.timeline, dip * 1us)
   log_names = List.filled_by(by_part.size, log => "log{log}")
-  printed = write(station, broadcast, aired, 0s, evening.entries[0].offset, log_names)
-  expect evenings.single_spaced(printed) == evening.report(dip)
+  printed =
+    write(station, broadcast, aired, longest_segue * 1us, evening.entries[0].offset, log_names)
+  expect evenings.single_spaced(printed) == evening.report(dip, longest_segue)
 }
 
 test "the whole report matches a plain model" (seed: Int, tick: Tick) {
@@ -98,4 +99,16 @@ test "wherever logs have holes, just the rows over an hour get warnings" (seed: 
   dip = evenings.random_dip(edit rng, tick)
   evening = evenings.random_evening(edit rng, tick, dip)
   expect_report_of_model(evenings.with_holes(edit rng, evening, tick), dip)
+}
+
+test "on any station, segues match the plain model" (seed: Int, tick: Tick) {
+  var rng = random.new(seed)
+  (dip, longest_segue) = (evenings.random_dip(edit rng, tick), evenings.random_dip(edit rng, tick))
+  expect_report_of_model(evenings.random_evening(edit rng, tick, longest_segue), dip, longest_segue)
+}
+
+test "among many gaps, just the segues are noted" (seed: Int, tick: Tick) {
+  var rng = random.new(seed)
+  (dip, longest_segue) = (evenings.random_dip(edit rng, tick), evenings.random_dip(edit rng, tick))
+  expect_report_of_model(evenings.gappy_evening(edit rng, tick, longest_segue), dip, longest_segue)
 }
