@@ -91,6 +91,8 @@ fn prepare_output(options: Options) -> Output {
       )
   }
 
+  claim before report.write(_, _, _, limit, _, _) { limit == (options.longest_segue else 0s) }
+
   // A return is chosen from those same plays, by the period and the length that were given.
   claim before selection.select(tracks, aired, period, exclusions) {
     last wiring.parse returned station

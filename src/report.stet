@@ -1,4 +1,6 @@
 // Writes the as-aired playlist.
+part proofs/report
+
 import time
 import unicode
 import ./airtime
@@ -142,16 +144,57 @@ fn Report.rows(self, aired: [Play]) -> List<Row> {
   rows
 }
 
-// Drops the rows of each segue, and notes it on the last row of music that ends as it begins.
+// The row is the last one of music that ends as a segue begins.
+spec fn is_before_segue(rows: [Row], at: Int, found: Segues) -> Bool {
+  0 <= at < rows.size
+    and rows[at].what == "music"
+    and found.has(rows[at].span.end)
+    and every later in at + 1..rows.size {
+      rows[later].what != "music" or rows[later].span.end != rows[at].span.end
+    }
+}
+
+// It's the same row, but with more at the end of its DETAILS just if it has a note.
+spec fn is_kept(before: Row, after: Row, has_note: Bool) -> Bool {
+  after.span == before.span
+    and after.length == before.length
+    and after.what == before.what
+    and after.details.starts_with(before.details)
+    and (after.details.size > before.details.size) == has_note
+}
+
+// The silences in segues are gone, and all other rows are kept, in order.
+spec fn is_folded(rows: [Row], found: Segues, folded: [Row]) -> Bool {
+  kept = rows.filter(row => not (row.what == "silence" and found.has(row.span.start)))
+  folded.size == kept.size
+    and every at, row in kept { is_kept(row, folded[at], is_before_segue(kept, at, found)) }
+}
+
+// Replaces the rows of each segue with a note on the play before it.
 fn Report.fold_segues(self, take rows: List<Row>, found: Segues) -> List<Row> {
+  claim is_folded(old rows, found, result)
+
+  rows.retain(row => row.what != "silence" or not found.has(row.span.start))
+  spec kept = rows
   var noted = Set<Moment>()
-  for edit row in reverse rows {
+  for at, edit row in reverse rows {
+    invariant rows.size == kept.size and every left in 0..at { rows[left] == kept[left] }
+    invariant every done in at..kept.size {
+      is_kept(kept[done], rows[done], is_before_segue(kept, done, found))
+    }
+
+    invariant every end: Moment {
+      noted.has(end)
+        == (found.has(end) and any done in at..kept.size {
+          kept[done].what == "music" and kept[done].span.end == end
+        })
+    }
+
     if row.what == "music" and found.get(row.span.end) is some(gap) and noted.add(row.span.end) {
       row.details.add(", then a gap of {@notation.length(gap.length())}")
     }
   }
 
-  rows.retain(row => row.what != "silence" or not found.has(row.span.start))
   rows
 }
 
@@ -225,13 +268,42 @@ pub fn write(
     report.broadcast == broadcast and listed == aired
   }
 
+  // The playlist has those rows, with just the segues folded away.
+  claim before Report.playlist(_, printed) {
+    last Report.rows returned unfolded
+      and last segues.find returned found
+      and segues.are_segues_of(broadcast.timeline, aired, longest_segue, found)
+      and is_folded(unfolded, found, printed)
+  }
+
+  // Whatever the limit, it still has every play, and every silence that's longer than the limit.
+  claim before Report.playlist(_, printed) {
+    printed.count(row => row.what == "music") == aired.size
+      and (every play in aired {
+        any row in printed {
+          row.what == "music" and row.span == play.span and row.length == play.audible
+        }
+      })
+      and every silence in silent_stretches(broadcast.timeline.stretches) {
+        if silence.span.length() > longest_segue { lists_silence(printed, silence.span) }
+      }
+  }
+
+  // Folding hides no row from the warnings.
+  claim before Report.warnings(_, checked) {
+    last Report.rows returned unfolded and checked == unfolded
+  }
+
   report = Report { station, broadcast, log_names, notation: Notation(broadcast.timeline, offset) }
   rows = report.rows(aired)
   warnings = report.warnings(rows)  // A long silence gets its warning even if it's in a segue.
   found = segues.find(broadcast.timeline, aired, longest_segue)
+  spec unfolded_rows = rows
+  folded = report.fold_segues(rows, found)
+  proof folding_keeps_other_rows(unfolded_rows, found, folded)
   sections: List<Text> = [
     report.heading(),
-    report.playlist(report.fold_segues(rows, found)),
+    report.playlist(folded),
     report.totals(aired),
     report.still_on_air(),
     warnings,

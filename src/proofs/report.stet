@@ -1,0 +1,18 @@
+// Why the playlist still has its plays and its dead air once the segues are folded away.
+part of report
+
+proof fn folding_keeps_other_rows(rows: [Row], found: Segues, folded: [Row]) {
+  require is_folded(rows, found, folded)
+  claim folded.count(row => row.what == "music") == rows.count(row => row.what == "music")
+  claim every row in rows {
+    if row.what != "silence" or not found.has(row.span.start) {
+      any same in folded {
+        same.what == row.what and same.span == row.span and same.length == row.length
+      }
+    }
+  }
+
+  kept = rows.filter(row => not (row.what == "silence" and found.has(row.span.start)))
+  prove folded.map(row => row.what) == kept.map(row => row.what)
+  prove folded.count(row => row.what == "music") == kept.count(row => row.what == "music")
+}
