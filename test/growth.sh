@@ -38,6 +38,13 @@ check_return() {
   [ "$(grep -c '' out)" = "$2" ]
 }
 
+# Prints the last check's log with --segue, and counts the notes and the rows of silence.
+check_segues() {
+  timeout 30 "$PROGRAM" --segue "$1" station log > out ||
+    { echo "failed or took over 30 s: --segue $1"; exit 1; }
+  [ "$(grep -c 'then a gap of' out) $(grep -c '  silence  ' out)" = "$2" ]
+}
+
 # One talk-over has every track, and each is a song of its own.
 check 'host on' 'cd play #' 'cd play #' '700,799 plays'
 check_return plays 700800
@@ -48,12 +55,22 @@ check 'cd play A' 'cd-fader level 0' 'cd-fader level 80' '1 play'
 
 # Each track is a play of its own, with a silence after it.
 check 'host off' 'cd play #' 'cd stop' '350,400 plays'
+check_segues 3m '350398 1'  # The log has no 29 February, so that day is dead air.
 
 # One track has every talk-over.
 check 'cd play A' 'host on' 'host off' '1 play'
 
 # Nothing is heard, and the cause keeps changing.
 check 'cd-fader level 0' 'cd play #' 'cd play #' '0 plays'
+
+# With a play on each side, all of that is one segue.
+cat >> log <<'END'
+2026-12-31T23:57:00Z cd-fader level 80
+2026-12-31T23:57:00Z cd play First
+2031-01-01T00:00:00Z cd-fader level 80
+2031-01-01T00:03:00Z cd stop
+END
+check_segues 40000h '1 0'
 
 # Every track is a false start, and the silence lasts throughout.
 check 'host off' 'cd play #;cd stop' 'cd play #;cd stop' '0 plays'

@@ -54,6 +54,13 @@ END
 [ "$(grep -c 'fader cd-fader closed' out)" = 175200 ]
 [ "$(grep -c Preview out)" = 0 ]
 
+# Every silence but the last is a segue, and the dips keep their rows.
+"$PROGRAM" station players desk switch --segue 5s > out
+tail -n 6 out | diff totals -
+[ "$(grep -c 'of dips, then a gap of 0:05$' out)" = 175199 ]
+[ "$(grep -c 'no track playing' out)" = 1 ]
+[ "$(grep -c 'fader cd-fader closed' out)" = 175200 ]
+
 # February's return, with every title a song of its own.
 february() {
   "$PROGRAM" station players desk switch --return "$1" \
