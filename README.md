@@ -35,6 +35,26 @@ switch would put on air, with what blocks each. It also names a live mic that is
 stream. Other mics are taken to be idle, so a presenter who talks behind two closed controls isn't
 named.
 
+## Segues
+Players leave little gaps between tracks, and their rows can bury the real dead air. With
+`--segue LENGTH`, such as `--segue 2s` or `--segue 500ms`, a segue gets no row. It's noted on the
+play before it:
+
+```text
+2027-01-07 20:00:00  20:03:00    3:00  music    A - One [auto], then a gap of 0:01
+2027-01-07 20:03:01  20:06:00    2:57  music    B - Two [cd], not counting 0:02 of dips, then a gap of 0:02
+```
+
+A gap is a whole stretch in which nothing is heard. It's a segue if it begins at one play's END,
+ends at another play's START, and lasts no longer than LENGTH. If several plays end as it begins,
+the one that's listed last gets the note. The note gives no cause, even if a fader was closed, so
+leave the option out to see that.
+
+Other gaps keep their rows: a longer one, one with only talk before or after it, and one at the
+start or the end of the report. No play's or talk's times change, and nor do the heading, the
+totals, the "Still on air" lines or the warnings, so segues still count as silence. The default is
+0s, which leaves every gap its row. The option can't be used with `--return`.
+
 ## The wiring
 Each line is `KIND NAME -> NAME, NAME, ...`, which declares a part and the parts that it feeds. A
 name is one word. `stream` is built in, and a dead end such as headphones has no arrow. Loops are
@@ -145,8 +165,13 @@ Proved, for any station and any logs, to the microsecond:
   the time in between for which it was on air, whatever overlapped it. No heard moment is left out.
 - No play has a gap that's longer than the dip limit, and two plays of the same start of a track
   are always more than that apart.
-- Each play has a row with its times and its title, each silence has a row however short it is, and
-  there are no other rows of music or silence.
+- Each play has a row with its times and its title, each silence outside a segue has a row however
+  short it is, and there are no other rows of music or silence.
+- The segues are just the whole gaps that run from one play's END to another's START, and last no
+  longer than `--segue`. So a longer silence always keeps its row.
+- `--segue` drops just the segues' rows. The others keep their order, START, END, LENGTH and WHAT,
+  so no plays are joined. DETAILS is only added to, and just on the last play listed that ends as a
+  segue begins. The warnings are given every row, even those that are dropped.
 - A silence's causes are every playing track, and every live mic but those that are wired to the
   stream with two or more faders or switches in the way of every route. So a mic that one move would
   put on air is always among them.
@@ -176,13 +201,15 @@ Only tested:
   causes.
 - That a silence gets another row only when its cause changes, and so never for an idle mic.
 - Turning rows, causes, talks and totals into text, and what's said to be still on air.
+- The words and the length in a segue's note, and that `--segue` leaves the text of the heading, the
+  totals, the "Still on air" lines and the warnings as it was.
 - Printing the warnings, with the right log's name, and which rows get one for their length.
 - Finding the players that `--not-music` names, and splitting a title, which decides a play's song.
 - Writing a return's plays, songs and notices as text, and that its plays keep the playlist's order.
 
 For those, whole reports and returns are compared with a separate, plain model. It's given random
 stations, and logs that are shuffled or have fractions of a second, several offsets, repeated
-titles, crowded instants or long holes.
+titles, crowded instants, many gaps or long holes.
 
 It isn't proved that every run finishes, or that none panics. Indexes and the like are checked at
 run time, where a failure would stop the program before it prints.
