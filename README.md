@@ -152,59 +152,76 @@ A play that's both counts as not music. The playlist's "Still on air" lines and 
 whatever the period. A mistake in a log stops the run, even outside the period.
 
 ## What's proved, and what's tested
-The proofs start from the wiring and the events as they were read, and end at the report's rows,
-or at the plays and songs of a return.
-Proved, for any station and any logs, to the microsecond:
+The rules below are proved for any station and any logs, to the microsecond. They cover what the
+program works out from the wiring and the events. Reading those from text, and turning the answers
+into printed text, are only tested. No proof can show that the logs are complete or true.
+
+Proved of the logs:
 - No line of a log is skipped. Each one that isn't blank or a comment gives an event, or else the
-  run fails and no playlist is printed.
-- Merging keeps every event of every log, in order of time, and breaks ties as NOTES.md says.
-- From the first event to the last, a track or a mic counts as heard if, and only if, the events so
-  far have left it running, with an open path to the stream. The replay only refuses logs that have
-  no events, or a `resume` with no track.
-- The plays are just what was heard. Each begins and ends with its track on air, and gets exactly
-  the time in between for which it was on air, whatever overlapped it. No heard moment is left out.
-- No play has a gap that's longer than the dip limit, and two plays of the same start of a track
-  are always more than that apart.
-- Each play has a row with its times and its title, each silence outside a segue has a row however
-  short it is, and there are no other rows of music or silence.
-- The segues are just the whole gaps that run from one play's END to another's START, and last no
-  longer than `--segue`. So a longer silence always keeps its row.
-- `--segue` drops just the segues' rows. The others keep their order, START, END, LENGTH and WHAT,
-  so no plays are joined. DETAILS is only added to, and just on the last play listed that ends as a
-  segue begins. The warnings are given every row, even those that are dropped.
-- A silence's causes are every playing track, and every live mic but those that are wired to the
-  stream with two or more faders or switches in the way of every route. So a mic that one move would
-  put on air is always among them.
-- Each cause has all the faders and switches that block its least blocked routes, and no others. If
-  it's wired to the stream, something is blamed. An open fader never is, nor a switch that the
-  source's sound is getting through.
-- The false starts that are found are just the tracks that a `stop` ends at the time of their
-  `play`, in the order of the stops, each with the log and the line of its `play`.
+  run fails and prints no playlist or return.
+- Every event of every log is replayed, in order of time. Ties go as NOTES.md says.
+- From the first event to the last, a track or a mic counts as heard exactly when it's playing or
+  on, with an open path to the stream.
+- Once their lines are understood, the replay refuses logs only if they have no events, or a
+  `resume` with no track.
+- Every false start is found, and nothing else is taken for one. That's a track that a `stop` ends
+  at the time of its `play`. They're in the order of their stops, each with its `play`'s log and line.
+
+Proved of plays and talk:
+- Each play begins and ends with its track on air, and gets exactly the time in between for which
+  it was heard, whatever overlapped it. No heard moment is left out.
+- No play has a gap that's longer than `--dip`. A track becomes two plays only if it's away for
+  longer than that, or is started again.
+- Each play has a row with its times and its title, and there are no other rows of music.
 - The talks that are found cover all the time that a mic was heard and no more, each with the right
-  mics. One is a talk-over just when there was music.
-- The totals of music, of talk over it and of silence count each of their seconds once. Music, talk
-  and silence add up to the whole time of the report.
-- A return is chosen from those same plays, so it has no preview. It has just the period's plays
-  that are music and are long enough, each whole. The period's other plays are set aside as not
-  music, or else as too short.
-- Over back-to-back periods that cover the logs, with the other options alike, each play is returned
-  or set aside exactly once, with all of its audible seconds.
-- Both forms of a return are written from that one choice. The songs add up to its plays and its
-  seconds. Each song is listed once, in order, with just its own plays.
+  mics. A talk is a talk-over exactly when there was music.
+- The totals of music, of talk over music and of silence count each of their seconds once. Music,
+  talk without music and silence add up to the whole time of the report.
+
+Proved of silences:
+- Each silence outside a segue has a row, however short it is, and there are no other rows of silence.
+- A silence's causes are all the playing tracks, and all the mics that are on and aren't idle. A mic
+  is idle if it's wired to the stream, but two or more faders or switches block every route. So a mic
+  that one move would put on air is always a cause.
+- For each of those tracks and mics, the faders and switches that block its least blocked routes are
+  blamed, and no others. If it's wired to the stream, something is blamed. An open fader never is,
+  nor a switch that its sound is getting through.
+
+Proved of segues:
+- A gap is a segue exactly when it runs from one play's END to another's START, and lasts no longer
+  than `--segue`. So a longer silence always keeps its row.
+- `--segue` drops only the segues' rows. The others keep their order, START, END, LENGTH and WHAT, so
+  no plays are joined.
+- The only change to DETAILS is that text is added for the play before each segue. If several plays
+  end together, that's the one listed last.
+- The check for rows of more than an hour is still given the rows that were dropped.
+
+Proved of the return:
+- It's chosen from the playlist's plays, so it has no preview. It has just the period's plays that
+  are music and are long enough, each whole. The period's other plays are left out as not music, or
+  else as too short.
+- Over back-to-back periods that cover the logs, each play is returned or counted as left out
+  exactly once, with all of its audible seconds. **That holds only if every run has the same logs,**
+  wiring and other options. If January's return is made from logs that stop during its last track,
+  February's won't make up what's missing. So run January again once you have the later logs.
+- `--return songs` has the same plays and seconds as `--return plays`. Each song is listed once, in
+  order, with just its own plays.
 
 Only tested:
 - Reading the options and the right files, what each line means, that a valid line is accepted, and
-  that a damaged one is refused.
+  that one with a zero byte, or with an event at the end of its title, is refused. A title that's
+  merely cut short isn't noticed.
+- Turning rows, causes, talks and totals into text, and what's said to be still on air.
 - That each talk gets a row, where one talk ends and the next begins, and that a talk-over names no
   extra tracks.
 - The total of overlaps, adding music and talk to give total airtime, and the order of rows and of
   causes.
 - That a silence gets another row only when its cause changes, and so never for an idle mic.
-- Turning rows, causes, talks and totals into text, and what's said to be still on air.
 - The words and the length in a segue's note, and that `--segue` leaves the text of the heading, the
   totals, the "Still on air" lines and the warnings as it was.
 - Printing the warnings, with the right log's name, and which rows get one for their length.
-- Finding the players that `--not-music` names, and splitting a title, which decides a play's song.
+- Finding the players that `--not-music` names, which decides what counts as music, and splitting a
+  title, which decides a play's song.
 - Writing a return's plays, songs and notices as text, and that its plays keep the playlist's order.
 
 For those, whole reports and returns are compared with a separate, plain model. It's given random
