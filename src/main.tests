@@ -1299,3 +1299,97 @@ test "--segue only moves silence from rows to notes" (seed: Int, tick: Tick) wit
     expect silence_shown(folded) == silence_shown(plain)
   })
 }
+
+test "a return says which players an unlogged fader or a missing arrow kept off air"
+    with scenarios {
+  with_tool(() => {
+    write_file(
+      "station.txt",
+      """
+        player deck -> deck-f
+        player cd -> cd-f
+        player auto -> stream
+        fader deck-f -> stream
+        fader cd-f
+        """,
+    )
+    write_file(
+      "a.log",
+      """
+        2027-01-07T20:00:00Z auto play A - One
+        2027-01-07T20:01:00Z cd play B - Two
+        2027-01-07T20:02:00Z cd stop
+        2027-01-07T20:02:00Z deck play C - Three
+        2027-01-07T20:03:00Z deck play D - Four
+        2027-01-07T20:04:00Z deck stop
+        2027-01-07T20:04:00Z auto stop
+        """,
+    )
+    expect run_command("station.txt a.log --return plays") == CommandResult {
+      stdout: """
+        start,artist,title,seconds,player
+        2027-01-07T20:00:00+00:00,A,One,240,auto
+
+        """,
+      stderr: """
+        Check the logs: fader deck-f not logged yet, cutting off player deck
+        Check the wiring: player cd isn't wired to the stream
+
+        """,
+    }
+
+    playlist = run_command("station.txt a.log")
+    expect not playlist.stdout.contains("Check") and playlist.stderr == ""
+  })
+}
+
+test "only the period's music gets such notices, with its controls in the wiring's order"
+    with scenarios {
+  with_tool(() => {
+    write_file(
+      "station.txt",
+      """
+        player early -> early-f
+        player carts -> carts-f
+        player cd -> cd-f
+        player deck -> deck-f
+        player late -> late-f
+        switch on-air -> stream
+        mixer desk -> on-air
+        fader early-f -> desk
+        fader carts-f -> desk
+        fader cd-f -> desk
+        fader deck-f -> desk
+        fader late-f -> desk
+        """,
+    )
+    write_file(
+      "a.log",
+      """
+        2027-01-07T19:57:00Z cd-f level 0
+        2027-01-07T19:57:00Z early play A - One
+        2027-01-07T20:00:00Z early stop
+        2027-01-07T20:00:00Z deck play B - Two
+        2027-01-07T20:01:00Z on-air select desk
+        2027-01-07T20:01:00Z deck-f level 80
+        2027-01-07T20:02:00Z carts play ID
+        2027-01-07T20:02:10Z carts stop
+        2027-01-07T20:03:00Z cd play C - Preview
+        2027-01-07T20:04:00Z cd stop
+        2027-01-07T20:05:00Z late play D - Four
+        2027-01-07T20:06:00Z late stop
+        """,
+    )
+    period = "--from 2027-01-07T20:00:00Z --to 2027-01-07T20:05:00Z"
+    expect run_command("station.txt a.log --return songs {period} --not-music carts")
+      == CommandResult {
+        stdout: "artist,title,plays,seconds\nB,Two,1,300\n",
+        stderr: """
+          Check the logs: switch on-air not logged yet, cutting off player deck
+          Check the logs: fader deck-f not logged yet, cutting off player deck
+          Still on air when the logs end: B - Two [deck]
+
+          """,
+      }
+  })
+}
