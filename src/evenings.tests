@@ -146,6 +146,26 @@ pub fn with_songs(edit rng: random.Rng, take evening: Evening) -> Evening {
   evening
 }
 
+// Loses a part's events. A mic that's never on takes their place, so the logs cover the same time.
+pub fn without_events_of(take evening: Evening, lost: Str) -> Evening {
+  evening.parts.push("v0")
+  for edit entry in evening.entries {
+    if entry.part == lost {
+      entry = Entry { ..entry, part: "v0", verb: "off", value: "" }
+    }
+  }
+
+  evening
+}
+
+// Declares the parts, and each one's arrows, in another order.
+pub fn with_shuffled_wiring(edit rng: random.Rng, take evening: Evening) -> Evening {
+  rng.shuffle(edit evening.parts)
+  rng.shuffle(edit evening.cables)
+  evening.cables.sort_by(cable => evening.parts.find(cable.source) else panic("it's a part"))
+  evening
+}
+
 // The time of an event, often the first or the last, or a microsecond to either side.
 pub fn random_time(edit rng: random.Rng, entries: [Entry]) -> Int {
   (one, other) = (rng.below(entries.size), rng.below(entries.size))
@@ -197,7 +217,8 @@ table kind_word(first_letter: u8) -> Str {
 pub fn wiring_file(evening: Evening) -> Text {
   declarations = evening.parts.map(part => {
     targets = evening.cables.filter(cable => cable.source == part).map(cable => cable.target)
-    "{kind_word(part[0])} {part} -> {targets.join(", ")}"
+    arrow = if targets.is_empty() { "" } else { " -> {targets.join(", ")}" }
+    "{kind_word(part[0])} {part}{arrow}"
   })
 
   declarations.join("\n")

@@ -1393,3 +1393,36 @@ test "only the period's music gets such notices, with its controls in the wiring
       }
   })
 }
+
+test "on any station, a return's notices match the plain model" (seed: Int, tick: Tick)
+    with scenarios {
+  var rng = random.new(seed)
+  var drawn = evenings.random_evening(edit rng, tick, 0)
+  drawn = evenings.with_shuffled_wiring(edit rng, drawn)
+  request = evenings.random_request(edit rng, drawn.entries, tick)
+
+  with_tool(() => {
+    expected = write_evening(drawn).music_return(0, request)
+    options = "--dip 0s --return plays {evenings.return_options(request)}"
+    expect run_command("station log0 {options.trim()}")
+      == CommandResult { stdout: expected.plays, stderr: expected.notices }
+  })
+}
+
+test "if losing a control's events changes a return, a notice names it" (seed: Int, tick: Tick)
+    with scenarios {
+  var rng = random.new(seed)
+  var drawn = evenings.random_evening(edit rng, tick, 5 * model.second)
+  drawn = evenings.with_songs(edit rng, drawn)
+
+  with_tool(() => {
+    _ = write_evening(drawn)
+    whole = run_command("station log0 --return plays")
+    for control in ["f1", "f2", "f3", "s1", "s2"] {
+      _ = write_evening(evenings.without_events_of(drawn, control))
+      outcome = run_command("station log0 --return plays")
+      expect outcome.stdout == whole.stdout
+        or outcome.stderr.contains(" {control} not logged yet, cutting off player ")
+    }
+  })
+}

@@ -92,6 +92,11 @@ fn Evening.routes(self, start: Text, visited: List<Text>) -> List<List<Int>> {
   routes
 }
 
+// For each of a source's routes, the positions of the cables that are blocked.
+fn Evening.blocked_routes(self, source: Text, at: Int) -> List<List<Int>> {
+  @routes(source, []).map(route => route.filter(cable => @obstacle(@cables[cable], at) is not none))
+}
+
 // What was heard from one instant to the next. `cut_off` is the sources that a silence names.
 data Slot {
   start: Int,
@@ -109,8 +114,7 @@ fn Evening.listen(self, start: Int, end: Int) -> Slot {
     is_player = part.starts_with("p")
     if is_player { is_any_playing = true }
 
-    blocked =
-      @routes(part, []).map(route => route.filter(at => @obstacle(@cables[at], start) is not none))
+    blocked = @blocked_routes(part, start)
     fewest = blocked.map(route => route.size).min()
     if not is_player and fewest is some(count) and count >= 2 { continue }
     if fewest != 0 { heard.cut_off.push(source) }
@@ -376,6 +380,27 @@ fn Evening.songs_form(self, returned: [Play]) -> Text {
   text
 }
 
+// The notices of what kept a player off air, given some moments of the period.
+fn Evening.player_notices(self, player: Text, moments: [Int]) -> Text {
+  var blamed = List<Text>(), notices = ""
+  for at in moments.filter(at => @running(player, at) is not none) {
+    blocked = @blocked_routes(player, at)
+    fewest = blocked.map(route => route.size).min()
+      else return "Check the wiring: player {player} isn't wired to the stream\n"
+    for route in blocked.filter(route => route.size == fewest) {
+      blamed += route.filter_map(cable => @obstacle(@cables[cable], at))
+    }
+  }
+
+  for part in @parts {
+    if blamed.first_where(words => words.ends_with(" {part} not logged yet")) is some(words) {
+      notices.add("Check the logs: {words}, cutting off player {player}\n")
+    }
+  }
+
+  notices
+}
+
 pub fn Evening.music_return(self, dip: Int, request: Request) -> Return {
   slots = @slots()
   (first, last) = (@entries[0].at, @entries[@entries.size - 1].at)
@@ -409,6 +434,11 @@ pub fn Evening.music_return(self, dip: Int, request: Request) -> Return {
 
   if last < to {
     notices.add("Check the period: the logs end at {timestamp(last, offset)}\n")
+  }
+
+  moments = slots.filter(slot => max(slot.start, from) < min(slot.end, to)).map(slot => slot.start)
+  for part in @parts.filter(part => part.starts_with("p") and not request.not_music.has(part)) {
+    notices.add(@player_notices(part, moments))
   }
 
   for line in @report(dip) {
