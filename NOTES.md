@@ -25,6 +25,8 @@
 10. `--segue` changes no play's or talk's START, END or LENGTH, and never joins two plays.
 11. The heading, the totals, the "Still on air" lines and the warnings are the same with `--segue`
     as without it.
+12. A return names every unlogged control that's to blame for keeping the period's music off air,
+    and no notice changes a row.
 
 ## Other rules
 - Wiring and logs are in the program's own formats, which README.md gives. Others have to be
@@ -83,6 +85,9 @@
 - Only ordinary spaces are trimmed from an artist or a title. A no-break space stays.
 - `--from` and `--to` are read just as a log's times are: to the microsecond, and with a leap second
   taking no time. They may also have a space in place of the `T`.
+- A notice of an unlogged control or an unwired player goes by when the player was playing, and not
+  by when its track began. A paused track gets none, nor does one that starts at the last event.
+  `--shortest` and `--dip` make no difference to it.
 - The times in the notices about the period have the return's offset. The warnings keep the
   playlist's offset and decimals.
 - A time that the return's offset would put outside the years 0 to 9999 is written in UTC.

@@ -148,8 +148,24 @@ Check the period: the logs begin at 2027-01-07T20:00:00+00:00
 Check the period: the logs end at 2027-01-07T20:21:00+00:00
 ```
 
-A play that's both counts as not music. The playlist's "Still on air" lines and its warnings follow,
-whatever the period. A mistake in a log stops the run, even outside the period.
+A play that's both counts as not music. The next notices say whose music may be missing:
+
+```text
+Check the logs: fader deck-f not logged yet, cutting off player deck
+Check the wiring: player cd isn't wired to the stream
+```
+
+One is given if, for any length of time in the period, the player was playing, and a silence would
+have blamed that control as not logged yet, or called the track unwired. That holds even while
+something else was on air. Each is given once, in the order that the wiring declares the players,
+and then the controls. A `--not-music` player gets none, so use that for one that only feeds
+headphones.
+
+They miss a control whose log begins but ends too soon, and a missing arrow if the player has another
+route to the stream. As in a silence, a control is only blamed if it's on a least blocked route.
+
+The playlist's "Still on air" lines and its warnings come last, whatever the period. A mistake in a
+log stops the run, even outside the period.
 
 ## What's proved, and what's tested
 The rules below are proved for any station and any logs, to the microsecond. They cover what the

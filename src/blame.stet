@@ -115,7 +115,12 @@ pub fn cut_off_sources(station: Wiring, states: [State]) -> List<CutOff> {
 
 // Of the source's routes to the stream, those with the fewest things in the way are the ones that
 // somebody most likely meant to use. This returns what blocks them, nearest to the source first.
-fn blockers(station: Wiring, states: [State], source: PartId, to_stream: [Size?]) -> List<Blocker> {
+pub fn blockers(
+  station: Wiring,
+  states: [State],
+  source: PartId,
+  to_stream: [Size?],
+) -> List<Blocker> {
   require states.size == station.parts.size, source < states.size, to_stream.size == states.size
   proved require every part, fewest in to_stream {
     is_fewest(station, states, part, stream, fewest)

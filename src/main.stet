@@ -6,6 +6,7 @@ part proofs/main
 import cli
 import io
 import system
+import ./doubts { Doubt }
 import ./lines { Mistake }
 import ./logs { Event }
 import ./music_return { Form }
@@ -156,6 +157,14 @@ fn prepare_output(options: Options) -> Output {
     }
   }
 
+  // This comes first so that the events, which take much memory, can be freed before any writing.
+  period = Period { start: options.from?.at, end: options.to?.at }
+  in_doubt = if options.form is none {
+    List<Doubt>()
+  } else {
+    doubts.find(station, events, period, not_music)
+  }
+
   aired = plays.find(broadcast.timeline, options.longest_dip)
   proof plays_follow_the_logs(station, events, broadcast, options.longest_dip, aired)
   log_names: List<Text> = options.log_files.map(file => file.text())
@@ -167,7 +176,6 @@ fn prepare_output(options: Options) -> Output {
     }
   }
 
-  period = Period { start: options.from?.at, end: options.to?.at }
   exclusions = Exclusions { not_music, shortest: options.shortest else 0s }
   selected = selection.select(broadcast.tracks, aired, period, exclusions)
   return_offset = options.from?.offset else offset
@@ -178,6 +186,7 @@ fn prepare_output(options: Options) -> Output {
     },
     notices: music_return.left_out_notices(selected)
       + music_return.period_notices(period, broadcast.timeline, return_offset)
+      + music_return.doubt_notices(station, in_doubt)
       + report.closing_lines(station, broadcast, aired, offset, log_names),
   }
 }

@@ -1,5 +1,6 @@
 // Writes the music return, which is the playlist's plays as CSV.
 import time
+import ./doubts { Doubt }
 import ./plays { Play, Total }
 import ./replay { Track }
 import ./selection { Period, Selection }
@@ -81,4 +82,15 @@ pub fn period_notices(period: Period, timeline: Timeline, offset: time.Offset) -
   }
 
   notices
+}
+
+fn doubt_notice(station: Wiring, doubt: Doubt) -> Text {
+  player = station.parts[doubt.player].name
+  id = doubt.control else return "Check the wiring: player {player} isn't wired to the stream\n"
+  control = station.parts[id]
+  "Check the logs: {control.kind.name} {control.name} not logged yet, cutting off player {player}\n"
+}
+
+pub fn doubt_notices(station: Wiring, found: [Doubt]) -> Text {
+  found.map(doubt => doubt_notice(station, doubt)).join("")
 }

@@ -1,7 +1,7 @@
 // Replays events through the wiring, to find what was on the stream at each moment.
 part proofs/replay
 
-import ./logs { Event, Origin, is_in_time_order }
+import ./logs { Action, Event, Origin, is_in_time_order }
 import ./routing { State, TrackId }
 import ./sound { Sound, is_sound_of }
 import ./timeline { Timeline }
@@ -117,17 +117,12 @@ pub proof fn no_false_start_is_missed(events: [Event], play: Int, stop: Int) {
   stays_listed(events, stop)
 }
 
-fn next_state(state: State, event: Event, edit tracks: List<Track>) -> State {
-  match event.action {
-    :play(title) => {
-      tracks.push(Track { title, player: event.part, started: event.at, origin: event.origin })
-      :playing(tracks.size - 1)
-    }
+// `new_track` is the id that a `play` gives its track.
+pub fn next_state(state: State, action: Action, new_track: TrackId) -> State {
+  match action {
+    :play(_) => :playing(new_track)
     :pause => if state is :playing(track) { :paused(track) } else { state }
-    :resume => match state {
-      :paused(track) | :playing(track) => :playing(track)
-      else => fail NothingToResume { origin: event.origin }
-    }
+    :resume => if state is :paused(track) { :playing(track) } else { state }
     :set(next) => next
   }
 }
@@ -166,7 +161,15 @@ pub fn run(station: Wiring, events: [Event]) -> Broadcast {
     // The proof is slow without this.
     prove false_starts == false_starts_in(events[..at + 1])
 
-    states[event.part] = next_state(states[event.part], event, edit tracks)
+    if event.action is :resume and states[event.part] is not :playing(_) | :paused(_) {
+      fail NothingToResume { origin: event.origin }
+    }
+
+    states[event.part] = next_state(states[event.part], event.action, tracks.size)
+    if event.action is :play(title) {
+      tracks.push(Track { title, player: event.part, started: event.at, origin: event.origin })
+    }
+
     prove every part in 0..states.size { states[part] == state_after(events[..at + 1], part) } by {
       one_more_event(events[..at], event, part)
     }

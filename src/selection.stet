@@ -16,6 +16,11 @@ fn Period.has(self, play: Play) -> Bool {
   true
 }
 
+// Whether any time from `start` until `end` is in the period.
+pub fn Period.overlaps(self, start: Moment, end: Moment) -> Bool {
+  max(start, @start else start) < min(end, @end else end)
+}
+
 // Which plays are left out: those of some players, and those that were heard too briefly.
 pub data Exclusions { not_music: List<PartId>, shortest: Duration }
 

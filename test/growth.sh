@@ -72,6 +72,11 @@ cat >> log <<'END'
 END
 check_segues 40000h '1 0'
 
+# The fader's log is missing, and a return says so just once.
+grep -v cd-fader log > players && mv players log
+check_return plays 1
+[ "$(grep -c '^Check the logs: fader cd-fader not logged yet' err)" = 1 ]
+
 # Every track is a false start, and the silence lasts throughout.
 check 'host off' 'cd play #;cd stop' 'cd play #;cd stop' '0 plays'
 [ "$(grep -c '^Check log, line' out)" = 700800 ]

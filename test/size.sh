@@ -61,11 +61,11 @@ tail -n 6 out | diff totals -
 [ "$(grep -c 'no track playing' out)" = 1 ]
 [ "$(grep -c 'fader cd-fader closed' out)" = 175200 ]
 
-# February's return, with every title a song of its own.
+# February's return, with every title a song of its own. The deck only feeds headphones.
 february() {
   "$PROGRAM" station players desk switch --return "$1" \
     --from 2027-02-01T00:00:00Z --to 2027-03-01T00:00:00Z > out 2> err
-  [ ! -s err ]
+  echo "Check the wiring: player deck isn't wired to the stream" | diff - err
   [ "$(awk -F, 'NR > 1 { lines++; seconds += $4 } END { print lines, seconds }' out)" = '13440 2325120' ]
 }
 
