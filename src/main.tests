@@ -1426,3 +1426,53 @@ test "if losing a control's events changes a return, a notice names it" (seed: I
     }
   })
 }
+
+test "a silence keeps one row, and its warning, when its controls are found in another order"
+    with scenarios {
+  with_tool(() => {
+    write_file(
+      "station.txt",
+      """
+        player auto -> fa, fb
+        player c -> main, backup
+        fader fa -> main, backup
+        fader fb -> backup, main
+        switch main -> stream
+        switch backup -> stream
+        """,
+    )
+    write_file(
+      "a.log",
+      """
+        2027-01-07T20:00:00Z fa level 80
+        2027-01-07T20:00:00Z fb level 80
+        2027-01-07T20:00:00Z main select c
+        2027-01-07T20:00:00Z backup select c
+        2027-01-07T20:00:00Z auto play Mix
+        2027-01-07T20:45:00Z fa level 0
+        2027-01-07T21:30:00Z auto stop
+        """,
+    )
+    expect run_command("station.txt a.log") == CommandResult {
+      stdout: """
+        As aired from 2027-01-07 20:00:00 to 2027-01-07 21:30:00 (UTC+00:00)
+
+        START                END        LENGTH  WHAT     DETAILS
+        2027-01-07 20:00:00  21:30:00  1:30:00  silence  switch main set to c and switch backup set to c, cutting off Mix [auto]
+
+        Music (0 plays)               0:00
+          with tracks overlapping     0:00
+          with talk over it           0:00
+        Talk without music            0:00
+        Total airtime                 0:00
+        Silence                    1:30:00
+
+        Check for missing events: 1:30:00 of silence from 2027-01-07 20:00:00
+
+        """,
+    }
+
+    expect run_command("station.txt a.log --return plays").stderr
+      == "Check for missing events: 1:30:00 of silence from 2027-01-07 20:00:00\n"
+  })
+}
