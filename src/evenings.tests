@@ -131,6 +131,28 @@ pub fn gappy_evening(edit rng: random.Rng, tick: Tick, longest_segue: Int) -> Ev
   evening
 }
 
+// Every source feeds every fader, and every fader both switches, so blocked routes often tie.
+pub fn parallel_evening(edit rng: random.Rng, tick: Tick, wait: Int) -> Evening {
+  layers: List<List<Text>> = [["p1", "p2", "v1", "m1"], ["f1", "f2"], ["s1", "s2"], ["stream"]]
+  var cables = layers[2].map(target => Cable { source: "m1", target })
+  for at in 1..layers.size {
+    for source in layers[at - 1] { cables += layers[at].map(target => Cable { source, target }) }
+  }
+
+  parts = layers[..3].flat_map(layer => layer)
+  var evening = with_shuffled_wiring(edit rng, Evening { parts, cables, entries: [] })
+  var at = 20 * 3600 * model.second
+  while evening.entries.size < 60 {
+    part = pick(edit rng, ["p1", "p2", "v1", "f1", "f1", "f2", "f2", "s1", "s2"])
+    (verb, drawn) = evening.random_action(edit rng, part) else continue
+    value = if verb == "select" { pick(edit rng, ["m1", "m1", drawn]) } else { drawn }
+    evening.entries.push(Entry { at, offset: 0, part, verb, value })
+    at += random_wait(edit rng, tick.micros, wait)
+  }
+
+  evening
+}
+
 // Wires each player to one more part near the stream, so that there are many plays, and gives them
 // titles that a return has to split, quote and tell apart.
 pub fn with_songs(edit rng: random.Rng, take evening: Evening) -> Evening {

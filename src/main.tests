@@ -1476,3 +1476,23 @@ test "a silence keeps one row, and its warning, when its controls are found in a
       == "Check for missing events: 1:30:00 of silence from 2027-01-07 20:00:00\n"
   })
 }
+
+// The START, END and LENGTH of each row of silence.
+fn silence_times(drawn: Evening) -> List<Text> {
+  _ = write_evening(drawn)
+  rows = run_command("station log0").stdout.lines().filter(is_silence_row)
+  rows.map(row => row.words().list()[..4].join(" "))
+}
+
+test "the wiring's order never changes where silences begin and end" (seed: Int, tick: Tick)
+    with scenarios {
+  var rng = random.new(seed)
+  drawn = if rng.below(2) == 0 {
+    evenings.parallel_evening(edit rng, tick, model.second)
+  } else {
+    evenings.random_evening(edit rng, tick, model.second)
+  }
+
+  shuffled = evenings.with_shuffled_wiring(edit rng, drawn)
+  with_tool(() => { expect silence_times(shuffled) == silence_times(drawn) })
+}

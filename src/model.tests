@@ -97,13 +97,16 @@ fn Evening.blocked_routes(self, source: Text, at: Int) -> List<List<Int>> {
   @routes(source, []).map(route => route.filter(cable => @obstacle(@cables[cable], at) is not none))
 }
 
-// What was heard from one instant to the next. `cut_off` is the sources that a silence names.
+// Why a source isn't heard. The obstacles are sorted, since their order means nothing.
+data Cause { source: Source, obstacles: List<Text> = [] }
+
+// What was heard from one instant to the next. `reasons` is how a silence words its causes.
 data Slot {
   start: Int,
   end: Int,
   tracks: List<Source> = [],
   mics: List<Text> = [],
-  cut_off: List<Source> = [],
+  causes: List<Cause> = [],
   reasons: List<Text> = [],
 }
 
@@ -117,8 +120,8 @@ fn Evening.listen(self, start: Int, end: Int) -> Slot {
     blocked = @blocked_routes(part, start)
     fewest = blocked.map(route => route.size).min()
     if not is_player and fewest is some(count) and count >= 2 { continue }
-    if fewest != 0 { heard.cut_off.push(source) }
     if fewest is none {
+      heard.causes.push(Cause { source })
       heard.reasons.push("{source.name} isn't wired to the stream")
     } else if fewest == 0 {
       if is_player { heard.tracks.push(source) } else { heard.mics.push(part) }
@@ -132,6 +135,7 @@ fn Evening.listen(self, start: Int, end: Int) -> Slot {
         obstacles.push_unique(@obstacle(@cables[at], start) else panic("it's blocked"))
       }
 
+      heard.causes.push(Cause { source, obstacles: obstacles.sorted() })
       heard.reasons.push("{obstacles.join(" and ")}, cutting off {source.name}")
     }
   }
@@ -228,7 +232,11 @@ fn Slot.label(self) -> Text? {
 
 // Starting a title again changes the cause of a silence, though its words stay the same.
 fn Slot.shares_row(self, other: Slot) -> Bool {
-  @label() == other.label() and (not @mics.is_empty() or @cut_off == other.cut_off)
+  if @mics.is_empty() and @tracks.is_empty() {
+    return other.mics.is_empty() and other.tracks.is_empty() and @causes == other.causes
+  }
+
+  @label() == other.label()
 }
 
 // The row of the talk or the silence that begins with this slot, if one does.
