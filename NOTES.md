@@ -27,6 +27,7 @@
     as without it.
 12. A return names every unlogged control that's to blame for keeping the period's music off air,
     and no notice changes a row.
+13. The order of the wiring's lines and arrows never changes where a silence's rows begin and end.
 
 ## Other rules
 - Wiring and logs are in the program's own formats, which README.md gives. Others have to be

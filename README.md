@@ -35,6 +35,9 @@ switch would put on air, with what blocks each. It also names a live mic that is
 stream. Other mics are taken to be idle, so a presenter who talks behind two closed controls isn't
 named.
 
+A silence gets another row when its cause changes. The same controls, set the same way and cutting
+off the same source, are the same cause in any order, and the row is worded as it is when it begins.
+
 ## Segues
 Players leave little gaps between tracks, and their rows can bury the real dead air. With
 `--segue LENGTH`, such as `--segue 2s` or `--segue 500ms`, a segue gets no row. It's noted on the
@@ -232,7 +235,8 @@ Only tested:
   extra tracks.
 - The total of overlaps, adding music and talk to give total airtime, and the order of rows and of
   causes.
-- That a silence gets another row only when its cause changes, and so never for an idle mic.
+- That a silence gets another row only when its cause changes, and so never for an idle mic or for
+  the order of the wiring.
 - The words and the length in a segue's note, and that `--segue` leaves the text of the heading, the
   totals, the "Still on air" lines and the warnings as it was.
 - Printing the warnings, with the right log's name, and which rows get one for their length.

@@ -9,7 +9,8 @@ import ./wiring { PartId, Wire, Wiring, stream }
 pub data Blocker { part: PartId, state: State }
 
 // A source that was running but not heard. It has no blockers if no wires lead to the stream.
-pub data CutOff { source: PartId, state: State, blockers: List<Blocker> }
+// They're a Set so that they keep the order in which they're named, but `==` ignores it.
+pub data CutOff { source: PartId, state: State, blockers: Set<Blocker> }
 
 // No route from the source to the stream has fewer things in its way.
 spec fn is_best_route(station: Wiring, states: [State], source: PartId, route: [Wire]) -> Bool {
@@ -34,7 +35,7 @@ spec fn are_blockers_of(
   station: Wiring,
   states: [State],
   source: PartId,
-  named: [Blocker],
+  named: Set<Blocker>,
 ) -> Bool {
   every blocker: Blocker {
     named.has(blocker)
@@ -120,7 +121,7 @@ pub fn blockers(
   states: [State],
   source: PartId,
   to_stream: [Size?],
-) -> List<Blocker> {
+) -> Set<Blocker> {
   require states.size == station.parts.size, source < states.size, to_stream.size == states.size
   proved require every part, fewest in to_stream {
     is_fewest(station, states, part, stream, fewest)
@@ -152,9 +153,9 @@ pub fn blockers(
   }
 
   from_source = routes.fewest_obstacles(station, states, source, :downstream)
-  fewest = from_source[stream] else return []
+  fewest = from_source[stream] else return Set()
 
-  var found = List<Blocker>()
+  var found = Set<Blocker>()
   for passed in 0..fewest {
     for at, wire in station.wires {
       invariant every blocker in found {
@@ -172,7 +173,7 @@ pub fn blockers(
       is_next_on_a_best_route =
         from_source[wire.source] == passed and to_stream[wire.target] == fewest - passed - 1
       if is_next_on_a_best_route and not routing.is_open(station, states, wire) {
-        found.push_unique(Blocker { part: wire.target, state: states[wire.target] })
+        found.add(Blocker { part: wire.target, state: states[wire.target] })
       }
     }
   }

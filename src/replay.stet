@@ -142,6 +142,7 @@ pub fn run(station: Wiring, events: [Event]) -> Broadcast {
   var tracks = List<Track>(), false_starts = List<TrackId>(), timeline = Timeline(first.at)
   for at, event in events {
     invariant are_tracks_of(events[..at], tracks)
+    invariant holds_what_was_heard(station, events, timeline)
     invariant timeline.start == first.at and timeline.end == events[max(at - 1, 0)].at
 
     prove every moment in timeline.end.micros()..event.at.micros() {
@@ -150,7 +151,22 @@ pub fn run(station: Wiring, events: [Event]) -> Broadcast {
       between_events(station, events, at, states, moment)
     }
 
-    if event.at > timeline.end { timeline.extend(event.at, sound.of(station, states)) }
+    if event.at > timeline.end {
+      heard = sound.of(station, states)
+      spec before = timeline
+      spec added = heard
+      timeline.extend(event.at, heard)
+      prove every moment in timeline.start.micros()..timeline.end.micros() {
+        is_sound_of(station, states_at(station, events, moment), timeline.sound_at(moment))
+      } by {
+        sound.equal_sound_is_as_true(
+          station,
+          states_at(station, events, moment),
+          if moment < before.end.micros() { before.sound_at(moment) } else { added },
+          timeline.sound_at(moment),
+        )
+      }
+    }
 
     if event.action is :set(:stopped)
         and states[event.part] is :playing(track) | :paused(track)

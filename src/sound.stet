@@ -32,6 +32,12 @@ pub spec fn is_sound_of(station: Wiring, states: [State], heard: Sound) -> Bool 
     }
 }
 
+// Equal sounds differ at most in the order of their blockers, which is no part of the truth.
+pub proof fn equal_sound_is_as_true(station: Wiring, states: [State], heard: Sound, same: Sound) {
+  require is_sound_of(station, states, heard), same == heard
+  claim is_sound_of(station, states, same)
+}
+
 pub fn of(station: Wiring, states: [State]) -> Sound {
   require states.size == station.parts.size
   claim is_sound_of(station, states, result)

@@ -48,7 +48,8 @@ pub spec fn Timeline.count_moments(self, is_counted: fn(Sound) -> Bool) -> Int {
 
 pub fn Timeline.new(start: Moment) -> Timeline { Timeline { start, end: start, stretches: [] } }
 
-// Records that this sound was heard from the timeline's end until the given moment.
+// Records that this sound was heard from the timeline's end until the given moment. If it's the
+// same sound as before, that stretch carries on, with its blockers in the order that they began.
 pub fn Timeline.extend(edit self, until: Moment, take heard: Sound) {
   require @end < until
   claim @start == old @start and @end == until
