@@ -1496,3 +1496,131 @@ test "the wiring's order never changes where silences begin and end" (seed: Int,
   shuffled = evenings.with_shuffled_wiring(edit rng, drawn)
   with_tool(() => { expect silence_times(shuffled) == silence_times(drawn) })
 }
+
+test "a segue's note names the fader that was opened late" with scenarios {
+  with_tool(() => {
+    write_file("station.txt", "player a -> stream\nplayer b -> f\nfader f -> stream\n")
+    write_file(
+      "a.log",
+      """
+        2027-01-07T20:00:00Z f level 0
+        2027-01-07T20:00:00Z a play A - One
+        2027-01-07T20:03:00Z a stop
+        2027-01-07T20:03:00Z b play B - Two
+        2027-01-07T20:03:02Z f level 80
+        2027-01-07T20:06:00Z b stop
+        2027-01-07T20:06:01Z a play C - Three
+        2027-01-07T20:09:00Z a stop
+        """,
+    )
+    expect run_command("station.txt a.log --segue 2s") == CommandResult {
+      stdout: """
+        As aired from 2027-01-07 20:00:00 to 2027-01-07 20:09:00 (UTC+00:00)
+
+        START                END       LENGTH  WHAT   DETAILS
+        2027-01-07 20:00:00  20:03:00    3:00  music  A - One [a], then a gap of 0:02 (fader f closed, cutting off B - Two [b])
+        2027-01-07 20:03:02  20:06:00    2:58  music  B - Two [b], then a gap of 0:01
+        2027-01-07 20:06:01  20:09:00    2:59  music  C - Three [a]
+
+        Music (3 plays)            8:57
+          with tracks overlapping  0:00
+          with talk over it        0:00
+        Talk without music         0:00
+        Total airtime              8:57
+        Silence                    0:03
+
+        """,
+    }
+  })
+}
+
+test "a segue's note has the causes of all its rows, in order and once each" with scenarios {
+  with_tool(() => {
+    write_file(
+      "station.txt",
+      """
+        player auto -> stream
+        player carts -> carts-f
+        mic host -> host-f
+        fader carts-f -> stream
+        fader host-f -> stream
+        """,
+    )
+    write_file(
+      "a.log",
+      """
+        2027-01-07T20:00:00Z carts-f level 0
+        2027-01-07T20:00:00Z host-f level 0
+        2027-01-07T20:00:00Z host on
+        2027-01-07T20:00:00Z auto play A - One
+        2027-01-07T20:03:00Z auto stop
+        2027-01-07T20:03:01Z carts play ID
+        2027-01-07T20:03:02Z carts stop
+        2027-01-07T20:03:03Z auto play B - Two
+        2027-01-07T20:06:00Z auto stop
+        2027-01-07T20:06:01Z auto play C - Three
+        2027-01-07T20:09:00Z auto stop
+        """,
+    )
+    expect run_command("station.txt a.log --segue 3s") == CommandResult {
+      stdout: """
+        As aired from 2027-01-07 20:00:00 to 2027-01-07 20:09:00 (UTC+00:00)
+
+        START                END       LENGTH  WHAT   DETAILS
+        2027-01-07 20:00:00  20:03:00    3:00  music  A - One [auto], then a gap of 0:03 (fader host-f closed, cutting off mic host; fader carts-f closed, cutting off ID [carts])
+        2027-01-07 20:03:03  20:06:00    2:57  music  B - Two [auto], then a gap of 0:01 (fader host-f closed, cutting off mic host)
+        2027-01-07 20:06:01  20:09:00    2:59  music  C - Three [auto]
+
+        Music (3 plays)            8:56
+          with tracks overlapping  0:00
+          with talk over it        0:00
+        Talk without music         0:00
+        Total airtime              8:56
+        Silence                    0:04
+
+        """,
+    }
+  })
+}
+
+test "a cause is a repeat if its title is started again, or its controls come in another order"
+    with scenarios {
+  with_tool(() => {
+    write_file(
+      "station.txt",
+      """
+        player auto -> fa, fb
+        player c -> main, backup
+        fader fa -> main, backup
+        fader fb -> backup, main
+        switch main -> stream
+        switch backup -> stream
+        """,
+    )
+    write_file(
+      "a.log",
+      """
+        2027-01-07T20:00:00Z fa level 80
+        2027-01-07T20:00:00Z fb level 80
+        2027-01-07T20:00:00Z main select c
+        2027-01-07T20:00:00Z backup select c
+        2027-01-07T20:00:00Z c play A
+        2027-01-07T20:03:00Z c stop
+        2027-01-07T20:03:00Z auto play X; Y
+        2027-01-07T20:03:01Z auto pause
+        2027-01-07T20:03:01Z fa level 0
+        2027-01-07T20:03:02Z auto resume
+        2027-01-07T20:03:03Z auto play X; Y
+        2027-01-07T20:03:04Z auto play X; Z
+        2027-01-07T20:03:05Z c play B
+        2027-01-07T20:06:00Z c stop
+        """,
+    )
+    causes: List<Text> = [
+      "switch main set to c and switch backup set to c, cutting off X; Y [auto]",
+      "switch backup set to c and switch main set to c, cutting off X; Z [auto]",
+    ]
+    expect run_command("station.txt a.log --segue 5s").stdout
+      .contains("  A [c], then a gap of 0:05 ({causes.join("; ")})\n")
+  })
+}
