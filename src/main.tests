@@ -1241,7 +1241,7 @@ test "the rows that a segue hides still give their warnings and their decimals" 
         As aired from 2027-01-07 20:00:00.000 to 2027-01-07 21:36:00.000 (UTC+00:00)
 
         START                    END             LENGTH  WHAT   DETAILS
-        2027-01-07 20:00:00.000  20:03:00.000  3:00.000  music  A - One [auto], then a gap of 1:30:00.000
+        2027-01-07 20:00:00.000  20:03:00.000  3:00.000  music  A - One [auto], then a gap of 1:30:00.000 (fader cd-fader not logged yet, cutting off B - Two [cd])
         2027-01-07 21:33:00.000  21:36:00.000  3:00.000  music  B - Two [cd]
 
         Music (2 plays)               6:00.000
@@ -1272,7 +1272,7 @@ fn silence_shown(lines: [Text]) -> Int {
   lines.sum(line => if is_silence_row(line) {
     micros_in(line.words().list()[3])
   } else {
-    micros_in(line.cut_text(", then a gap of ").1 else "0")
+    micros_in((line.cut_text(", then a gap of ").1 else "0").cut(' ').0)
   })
 }
 
@@ -1622,5 +1622,37 @@ test "a cause is a repeat if its title is started again, or its controls come in
     ]
     expect run_command("station.txt a.log --segue 5s").stdout
       .contains("  A [c], then a gap of 0:05 ({causes.join("; ")})\n")
+  })
+}
+
+// The tracks, the mics and the controls that a row of silence names.
+fn names_in(row: Str) -> List<Text> {
+  details = row.cut_text(" silence ").1 else panic("it's a row of silence")
+  names = details.replace(", cutting off ", "; ").replace(" and ", "; ").split_text("; ").list()
+  names.filter(name => name != "no track playing").map(name => copy name)
+}
+
+test "--segue still names all that a silence names, where it happened" (seed: Int, tick: Tick)
+    with scenarios {
+  var rng = random.new(seed)
+  drawn = if rng.below(2) == 0 {
+    evenings.parallel_evening(edit rng, tick, model.second)
+  } else {
+    evenings.gappy_evening(edit rng, tick, model.second)
+  }
+
+  with_tool(() => {
+    _ = write_evening(drawn)
+    plain = evenings.single_spaced(run_command("station log0 --dip 0s").stdout)
+    folded = evenings.single_spaced(run_command("station log0 --dip 0s --segue 10s").stdout)
+    for row in plain.filter(line => is_silence_row(line) and not folded.has(line)) {
+      start = row.words().list()[1]
+      noted = folded
+          .filter(line => line.contains(", then a gap of ") and line.words().list()[2] <= start)
+          .last()
+        else panic("a row was dropped with no note")
+      note = noted.cut_text(", then a gap of ").1 else panic("it has a note")
+      expect names_in(row).filter(name => not note.contains(name)) == []
+    }
   })
 }

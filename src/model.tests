@@ -214,10 +214,23 @@ fn segue_around(slots: [Slot], aired: [Play], slot: Slot, longest: Int) -> Gap? 
   if is_between_plays and end - start <= longest { Gap { start, end } } else { none }
 }
 
-fn Style.play_row(self, play: Play, segue: Gap?) -> Row {
+fn Style.segue_note(self, slots: [Slot], gap: Gap) -> Text {
+  var seen = List<(Text, List<Text>)>(), named = List<Text>()
+  for slot in slots.filter(slot => gap.start <= slot.start < gap.end) {
+    for at, reason in slot.reasons.filter(reason => reason != "no track playing") {
+      cause = (slot.causes[at].source.name, slot.causes[at].obstacles)
+      if not seen.has(cause) { named.push(reason) }
+      seen.push(cause)
+    }
+  }
+
+  causes = if named.is_empty() { "" } else { " ({named.join("; ")})" }
+  ", then a gap of {@length(gap.end - gap.start)}{causes}"
+}
+
+fn Style.play_row(self, play: Play, note: Str) -> Row {
   lost = play.end - play.start - play.audible
   dips = if lost == 0 { "" } else { ", not counting {@length(lost)} of dips" }
-  note = if segue is some(gap) { ", then a gap of {@length(gap.end - gap.start)}" } else { "" }
   @row(play.start, play.end, play.audible, "music {play.track.name}{dips}{note}")
 }
 
@@ -310,7 +323,8 @@ pub fn Evening.report(self, dip: Int, longest_segue: Int = 0) -> List<Text> {
   for at, slot in slots {
     for play in aired.filter(play => play.start == slot.start) {
       is_last = aired.last_where(other => other.end == play.end) == play
-      row = style.play_row(play, segues.first_where(gap => is_last and gap.start == play.end))
+      segue = segues.first_where(gap => is_last and gap.start == play.end)
+      row = style.play_row(play, if segue is some(gap) { style.segue_note(slots, gap) } else { "" })
       rows.push(row)
       lines.push(row.line)
     }

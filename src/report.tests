@@ -118,3 +118,9 @@ test "where routes tie, a silence gets a row just for each cause" (seed: Int, ti
   dip = evenings.random_dip(edit rng, tick)
   expect_report_of_model(evenings.parallel_evening(edit rng, tick, dip), dip)
 }
+
+test "where routes tie, a segue's note has each cause once" (seed: Int, tick: Tick) {
+  var rng = random.new(seed)
+  dip = evenings.random_dip(edit rng, tick)
+  expect_report_of_model(evenings.parallel_evening(edit rng, tick, dip), dip, model.hour)
+}
