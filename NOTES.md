@@ -1,10 +1,7 @@
 # Notes
 
 ## Open questions about the spec
-- Should a segue keep its row if a closed fader or switch caused it, as when a track is faded up a
-  second late? SPEC.md has the playlist name what's behind each silence, but `--segue`'s ticket
-  makes no exception for a cause. So that's a segue too, and its cause is only printed without
-  `--segue`.
+None.
 
 ## Rules that must always hold
 1. A track counts only while it is playing and an open path connects it to the stream. A preview in
@@ -28,6 +25,7 @@
 12. A return names every unlogged control that's to blame for keeping the period's music off air,
     and no notice changes a row.
 13. The order of the wiring's lines and arrows never changes where a silence's rows begin and end.
+14. Every track, mic and control that a silence names without `--segue` is still named with it.
 
 ## Other rules
 - Wiring and logs are in the program's own formats, which README.md gives. Others have to be
@@ -75,6 +73,8 @@
 - A gap is judged whole, however often its cause changes, so all of its rows go or none does.
 - A gap between two plays is a segue even if a third play is in a dip throughout it, or if the two
   are halves of one track that was away for longer than `--dip`.
+- A cause in a segue's note is a repeat if an earlier one has the same mic, or the same title and
+  player, with the same controls set the same way in any order. So starting a title again adds none.
 - A silence of more than an hour gets its warning even if it's in a segue, and so has no row.
 - Times keep the decimals that they have without `--segue`, even if only a segue's rows needed them.
 - `--segue 0s` is refused with `--return`, like any other length. If `--segue` is given twice, the

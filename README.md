@@ -46,12 +46,14 @@ play before it:
 ```text
 2027-01-07 20:00:00  20:03:00    3:00  music    A - One [auto], then a gap of 0:01
 2027-01-07 20:03:01  20:06:00    2:57  music    B - Two [cd], not counting 0:02 of dips, then a gap of 0:02
+2027-01-07 20:06:02  20:09:00    2:58  music    C - Three [auto], then a gap of 0:02 (fader f closed, cutting off D - Four [cd])
 ```
 
 A gap is a whole stretch in which nothing is heard. It's a segue if it begins at one play's END,
 ends at another play's START, and lasts no longer than LENGTH. If several plays end as it begins,
-the one that's listed last gets the note. The note gives no cause, even if a fader was closed, so
-leave the option out to see that.
+the one that's listed last gets the note. The note has every cause that names a track or a mic in the
+gap's rows, in their order and without repeats. It doesn't say when each began or ended, so leave the
+option out to see that.
 
 Other gaps keep their rows: a longer one, one with only talk before or after it, and one at the
 start or the end of the report. No play's or talk's times change, and nor do the heading, the
@@ -237,7 +239,7 @@ Only tested:
   causes.
 - That a silence gets another row only when its cause changes, and so never for an idle mic or for
   the order of the wiring.
-- The words and the length in a segue's note, and that `--segue` leaves the text of the heading, the
+- The words, the length and the causes in a segue's note, and that `--segue` leaves the text of the heading, the
   totals, the "Still on air" lines and the warnings as it was.
 - Printing the warnings, with the right log's name, and which rows get one for their length.
 - Finding the players that `--not-music` names, which decides what counts as music, and splitting a

@@ -67,13 +67,13 @@ fn Report.describe_blocker(self, blocker: Blocker) -> Text {
   "{part.kind.name} {part.name} {setting}"
 }
 
-fn Report.describe_cut_off(self, cut_off: CutOff) -> Text {
-  source = if cut_off.state is :playing(track) {
-    @track_name(track)
-  } else {
-    "mic {@part_name(cut_off.source)}"
-  }
+fn Report.source_name(self, cut_off: CutOff) -> Text {
+  if cut_off.state is :playing(track) { return @track_name(track) }
+  "mic {@part_name(cut_off.source)}"
+}
 
+fn Report.describe_cut_off(self, cut_off: CutOff) -> Text {
+  source = @source_name(cut_off)
   if cut_off.blockers.is_empty() { return "{source} isn't wired to the stream" }
   "{cut_off.blockers.map(blocker => @describe_blocker(blocker)).join(" and ")}, cutting off {source}"
 }
@@ -144,6 +144,26 @@ fn Report.rows(self, aired: [Play]) -> List<Row> {
   rows
 }
 
+// The causes of a gap's rows, in order. One is a repeat if it has the same words as an earlier one,
+// apart from the order of its blockers.
+fn Report.causes_in(self, gap: Span) -> List<CutOff> {
+  var seen = Set<(Text, List<Blocker>)>(), causes = List<CutOff>()
+  for stretch in @broadcast.timeline.starting_in(gap) {
+    for cut_off in stretch.sound.cut_off {
+      blockers = cut_off.blockers.keys().sorted_by(blocker => blocker.part)
+      if seen.put((@source_name(cut_off), blockers)) { causes.push(cut_off) }
+    }
+  }
+
+  causes
+}
+
+fn Report.segue_note(self, gap: Span) -> Text {
+  causes = @causes_in(gap).map(cut_off => @describe_cut_off(cut_off))
+  note = ", then a gap of {@notation.length(gap.length())}"
+  if causes.is_empty() { note } else { "{note} ({causes.join("; ")})" }
+}
+
 // The row is the last one of music that ends as a segue begins.
 spec fn is_before_segue(rows: [Row], at: Int, found: Segues) -> Bool {
   0 <= at < rows.size
@@ -191,7 +211,7 @@ fn Report.fold_segues(self, take rows: List<Row>, found: Segues) -> List<Row> {
     }
 
     if row.what == "music" and found.get(row.span.end) is some(gap) and noted.add(row.span.end) {
-      row.details.add(", then a gap of {@notation.length(gap.length())}")
+      row.details.add(@segue_note(gap))
     }
   }
 

@@ -48,6 +48,12 @@ pub spec fn Timeline.count_moments(self, is_counted: fn(Sound) -> Bool) -> Int {
 
 pub fn Timeline.new(start: Moment) -> Timeline { Timeline { start, end: start, stretches: [] } }
 
+pub fn Timeline.starting_in(self, span: Span) -> [Stretch] {
+  first = @stretches.partition_point(stretch => stretch.span.start < span.start)
+  next = @stretches.partition_point(stretch => stretch.span.start < span.end)
+  @stretches[first..next]
+}
+
 // Records that this sound was heard from the timeline's end until the given moment. If it's the
 // same sound as before, that stretch carries on, with its blockers in the order that they began.
 pub fn Timeline.extend(edit self, until: Moment, take heard: Sound) {

@@ -63,7 +63,7 @@ check 'cd play A' 'host on' 'host off' '1 play'
 # Nothing is heard, and the cause keeps changing.
 check 'cd-fader level 0' 'cd play #' 'cd play #' '0 plays'
 
-# With a play on each side, all of that is one segue.
+# With a play on each side, all of that is one segue, whose note has every cause.
 cat >> log <<'END'
 2026-12-31T23:57:00Z cd-fader level 80
 2026-12-31T23:57:00Z cd play First
@@ -71,6 +71,7 @@ cat >> log <<'END'
 2031-01-01T00:03:00Z cd stop
 END
 check_segues 40000h '1 0'
+[ "$(tr ';' '\n' < out | grep -c 'fader cd-fader closed, cutting off')" = 700800 ]
 
 # The fader's log is missing, and a return says so just once.
 grep -v cd-fader log > players && mv players log
