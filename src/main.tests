@@ -1656,3 +1656,51 @@ test "--segue still names all that a silence names, where it happened" (seed: In
     }
   })
 }
+
+test "each log with no events gets a warning, before the others" with scenarios {
+  with_tool(() => {
+    write_file("station.txt", "player cd -> stream\nplayer deck -> stream\n")
+    write_file("deck.log", "")
+    write_file("carts.log", "# Log rotated\n\n")
+    write_file(
+      "cd.log",
+      """
+        2027-01-07T20:00:00Z cd play A - One
+        2027-01-07T20:03:00Z cd play B - Two
+        2027-01-07T20:03:00Z cd stop
+        """,
+    )
+    expect run_command("station.txt deck.log cd.log carts.log") == CommandResult {
+      stdout: """
+        As aired from 2027-01-07 20:00:00 to 2027-01-07 20:03:00 (UTC+00:00)
+
+        START                END       LENGTH  WHAT   DETAILS
+        2027-01-07 20:00:00  20:03:00    3:00  music  A - One [cd]
+
+        Music (1 play)             3:00
+          with tracks overlapping  0:00
+          with talk over it        0:00
+        Talk without music         0:00
+        Total airtime              3:00
+        Silence                    0:00
+
+        Check deck.log: it has no events
+        Check carts.log: it has no events
+        Check cd.log, line 2: B - Two [cd] was started and stopped at the same time
+
+        """,
+    }
+
+    expect run_command("station.txt deck.log carts.log") == refusal(1, "the logs have no events")
+  })
+}
+
+test "a return warns of an empty log too, whose name can't control the terminal" with scenarios {
+  with_return_station(() => {
+    write_file("a\u{1b}c", "\u{feff}\r\n")
+    expect run_on_one_play("./a\u{1b}c --return songs") == CommandResult {
+      stdout: "artist,title,plays,seconds\nA,One,1,180\n",
+      stderr: "Check ./a\u{fffd}c: it has no events\n",
+    }
+  })
+}
