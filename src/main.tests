@@ -517,7 +517,7 @@ test "shuffled logs give the report of a plain model" (seed: Int, tick: Tick) wi
   shuffled = evenings.random_logs(edit rng, drawn.entries)
 
   // Shuffling changes the order of events at one instant, and so what they mean.
-  evening = Evening { ..drawn, entries: model.merged(shuffled) }
+  evening = Evening { ..drawn, entries: model.merged(shuffled), logs: shuffled.size }
 
   with_tool(() => {
     write_file("station", evenings.wiring_file(evening))
@@ -1701,6 +1701,30 @@ test "a return warns of an empty log too, whose name can't control the terminal"
     expect run_on_one_play("./a\u{1b}c --return songs") == CommandResult {
       stdout: "artist,title,plays,seconds\nA,One,1,180\n",
       stderr: "Check ./a\u{fffd}c: it has no events\n",
+    }
+  })
+}
+
+test "any logs with no events add just their warnings, in order" (seed: Int, tick: Tick)
+    with scenarios {
+  var rng = random.new(seed)
+  drawn = evenings.crowded_evening(edit rng, tick)
+  blanks: List<Text> = ["", "\n", " \t\r\n", "\u{feff}", "# 2027-01-07T20:00:00Z p1 stop"]
+  var names: List<Text> = ["log0"] + List.filled_by(1 + rng.below(3), at => "blank{at}")
+  rng.shuffle(edit names)
+  empty = names.filter(name => name != "log0")
+
+  with_tool(() => {
+    _ = write_evening(drawn)
+    for name in empty { write_file(name, blanks[rng.below(blanks.size)]) }
+    for form in ["--segue 0s", "--return plays", "--return songs"] {
+      alone = run_command("station log0 {form}")
+      outcome = run_command("station {names.join(" ")} {form}")
+      var expected = evenings.single_spaced(alone.stdout + alone.stderr)
+      at = expected.find_where(line => line.starts_with("Check log0")) else expected.size
+      for name in reverse empty { expected.insert(at, "Check {name}: it has no events") }
+      expect outcome.exit_code == 0
+      expect evenings.single_spaced(outcome.stdout + outcome.stderr) == expected
     }
   })
 }

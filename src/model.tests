@@ -18,8 +18,8 @@ pub data Entry {
   line: Int = 0,
 }
 
-// The entries are in the order that they take effect.
-pub data Evening { parts: List<Text>, cables: List<Cable>, entries: List<Entry> }
+// The entries are in the order that they take effect. `logs` is how many logs were given.
+pub data Evening { parts: List<Text>, cables: List<Cable>, entries: List<Entry>, logs: Int = 1 }
 
 // Puts the entries of some logs in the order that they take effect, and gives each its log and its
 // line. The logs are called log0, log1 and so on.
@@ -351,6 +351,12 @@ pub fn Evening.report(self, dip: Int, longest_segue: Int = 0) -> List<Text> {
   last = @listen(end, end)
   names = last.tracks.map(track => track.name) + last.mics
   lines += names.map(name => "Still on air when the logs end: {name}")
+  for log in 0..@logs {
+    if not @entries.any(entry => entry.log == log) {
+      lines.push("Check log{log}: it has no events")
+    }
+  }
+
   lines + @false_starts() + rows.filter_map(row => row.warning)
 }
 

@@ -70,7 +70,7 @@ test "a closed fader isn't a silence while something else is on air" {
 fn expect_report_of_model(drawn: Evening, dip: Int, longest_segue: Int = 0) {
   // Each part has a log of its own.
   by_part = drawn.parts.map(part => drawn.entries.filter(entry => entry.part == part))
-  evening = Evening { ..drawn, entries: model.merged(by_part) }
+  evening = Evening { ..drawn, entries: model.merged(by_part), logs: by_part.size }
   station = wiring.parse(evenings.wiring_file(evening))
   parsed =
     List.filled_by(by_part.size, log => logs.parse(station, evenings.log_file(by_part[log]), log))
