@@ -41,7 +41,8 @@ None.
 - A `stop` that ends a track, playing or paused, at the time of its `play` gets a warning, on air
   or not. A track that another `play` replaces gets none.
 - A row of any kind gets a warning if its LENGTH, which leaves out dips, is more than one hour.
-- Warnings come last, after one blank line. False starts go first, in the order that their stops
+- Warnings come last, after one blank line. Logs with no events go first, in the command line's
+  order, and one that's given twice gets two. Then come false starts, in the order that their stops
   take effect, and then long rows, in the order of the rows.
 - Each part stays as it was until its next event, however long that is.
 - `pause` or `stop` on an idle player does nothing. `resume` on a player with no paused or playing

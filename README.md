@@ -83,22 +83,27 @@ So begin the logs with how everything was set, even a fader that never moves. Th
 the first event to the last. [NOTES.md](NOTES.md) has the finer rules.
 
 ## Warnings
-The report ends with any warnings about the logs, of which there are two kinds. They're only hints:
+The report ends with any warnings about the logs, of which there are three kinds. They're only hints:
 they change no row and no total, and the exit code stays 0.
 
 ```text
+Check deck.log: it has no events
 Check players.log, line 2: B [p] was started and stopped at the same time
 Check for missing events: 24:03:00 of music from 2027-01-07 23:57:00
 ```
 
-The first gives the line of the `play`. It may be a real false start. But in a log that's newest
+The first is for each log that has no events, even if it has comments. It may have been emptied, as by
+a failed copy. If no log has an event, that's a mistake.
+
+The second gives the line of the `play`. It may be a real false start. But in a log that's newest
 first, or was joined with `sort`, one track's `stop` can come after the next one's `play`, and then
 that next track is missing from the report.
 
-The second is for a row of any kind whose LENGTH is more than an hour. It may be a long mix, or a
+The third is for a row of any kind whose LENGTH is more than an hour. It may be a long mix, or a
 log or a `stop` may be missing.
 
 A report with no warnings can still be wrong. They miss:
+- a log that wasn't given, or that lost only some of its events, unless that makes a long row
 - a hole in the logs that leaves no row longer than an hour, such as a short one, or one in the
   faders' log while the players carry on
 - other swaps of events that have the same time, such as two fader levels or two `play`s

@@ -12,7 +12,7 @@ import ./logs { Event }
 import ./music_return { Form }
 import ./plays { DipLimit, Play, are_plays_of }
 import ./replay { Broadcast, is_on_air, is_replay }
-import ./report
+import ./report { LogFile }
 import ./selection { Exclusions, Period }
 import ./timeline
 import ./wiring { PartId, Wiring }
@@ -146,6 +146,11 @@ fn prepare_output(options: Options) -> Output {
     })
   }
 
+  log_files = List.filled_by(parsed.size, log => LogFile {
+    name: options.log_files[log].text(),
+    has_events: not parsed[log].is_empty(),
+  })
+
   events = logs.merge(parsed)
   broadcast = replay.run(station, events) catch e {
     fail match e {
@@ -167,12 +172,11 @@ fn prepare_output(options: Options) -> Output {
 
   aired = plays.find(broadcast.timeline, options.longest_dip)
   proof plays_follow_the_logs(station, events, broadcast, options.longest_dip, aired)
-  log_names: List<Text> = options.log_files.map(file => file.text())
   offset = events[0].offset
   form = options.form else {
     longest_segue = options.longest_segue else 0s
     return Output {
-      text: report.write(station, broadcast, aired, longest_segue, offset, log_names),
+      text: report.write(station, broadcast, aired, longest_segue, offset, log_files),
     }
   }
 
@@ -187,7 +191,7 @@ fn prepare_output(options: Options) -> Output {
     notices: music_return.left_out_notices(selected)
       + music_return.period_notices(period, broadcast.timeline, return_offset)
       + music_return.doubt_notices(station, in_doubt)
-      + report.closing_lines(station, broadcast, aired, offset, log_names),
+      + report.closing_lines(station, broadcast, aired, offset, log_files),
   }
 }
 

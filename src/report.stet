@@ -17,10 +17,13 @@ import ./wiring { PartId, Wiring }
 // A row that's longer than this suggests that some events are missing.
 const longest_likely_row = 1h
 
+// A log that was given on the command line.
+pub data LogFile { name: Text, has_events: Bool }
+
 type Report {
   station: read Wiring,
   broadcast: read Broadcast,
-  log_names: [Text],
+  log_files: [LogFile],
   notation: Notation,
 }
 
@@ -260,7 +263,7 @@ fn Report.still_on_air(self) -> Text {
 // It may be real, or a log that's out of order may have swapped a `stop` with the next `play`.
 fn Report.false_start_warning(self, track: TrackId) -> Text {
   origin = @broadcast.tracks[track].origin
-  place = "{@log_names[origin.log]}, line {origin.line}"
+  place = "{@log_files[origin.log].name}, line {origin.line}"
   "Check {place}: {@track_name(track)} was started and stopped at the same time"
 }
 
@@ -270,19 +273,21 @@ fn Report.long_row_warning(self, row: Row) -> Text {
 }
 
 fn Report.warnings(self, rows: [Row]) -> Text {
-  warnings = @broadcast.false_starts.map(track => @false_start_warning(track))
+  empty_logs = @log_files.filter(log => not log.has_events)
+  warnings = empty_logs.map(log => "Check {log.name}: it has no events")
+    + @broadcast.false_starts.map(track => @false_start_warning(track))
     + rows.filter(row => row.length > longest_likely_row).map(row => @long_row_warning(row))
   unicode.format_table(warnings.map(warning => [warning]), [])
 }
 
-// `log_names` is indexed by an Origin's `log`.
+// `log_files` is indexed by an Origin's `log`.
 pub fn write(
   station: Wiring,
   broadcast: Broadcast,
   aired: [Play],
   longest_segue: Duration,
   offset: time.Offset,
-  log_names: [Text],
+  log_files: [LogFile],
 ) -> Text {
   claim any Report.rows(report, listed) returned _ {
     report.broadcast == broadcast and listed == aired
@@ -314,7 +319,7 @@ pub fn write(
     last Report.rows returned unfolded and checked == unfolded
   }
 
-  report = Report { station, broadcast, log_names, notation: Notation(broadcast.timeline, offset) }
+  report = Report { station, broadcast, log_files, notation: Notation(broadcast.timeline, offset) }
   rows = report.rows(aired)
   warnings = report.warnings(rows)  // A long silence gets its warning even if it's in a segue.
   found = segues.find(broadcast.timeline, aired, longest_segue)
@@ -337,8 +342,8 @@ pub fn closing_lines(
   broadcast: Broadcast,
   aired: [Play],
   offset: time.Offset,
-  log_names: [Text],
+  log_files: [LogFile],
 ) -> Text {
-  report = Report { station, broadcast, log_names, notation: Notation(broadcast.timeline, offset) }
+  report = Report { station, broadcast, log_files, notation: Notation(broadcast.timeline, offset) }
   report.still_on_air() + report.warnings(report.rows(aired))
 }

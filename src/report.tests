@@ -7,7 +7,8 @@ import ./model { Evening }
 // Returns each silence's length and reasons.
 fn silences_in(events: [Str]) -> List<Text> {
   broadcast = broadcast_of(events)
-  write(test_station(), broadcast, plays.find(broadcast.timeline, 5s), 0s, 0, ["log"])
+  log = LogFile { name: "log", has_events: true }
+  write(test_station(), broadcast, plays.find(broadcast.timeline, 5s), 0s, 0, [log])
     .lines()
     .filter_map(line => {
       (times, reasons) = line.cut_text("  silence  ")
@@ -77,9 +78,13 @@ fn expect_report_of_model(drawn: Evening, dip: Int, longest_segue: Int = 0) {
 
   broadcast = replay.run(station, logs.merge(parsed))
   aired = plays.find(broadcast.timeline, dip * 1us)
-  log_names = List.filled_by(by_part.size, log => "log{log}")
+  log_files = List.filled_by(by_part.size, log => LogFile {
+    name: "log{log}",
+    has_events: not by_part[log].is_empty(),
+  })
+
   printed =
-    write(station, broadcast, aired, longest_segue * 1us, evening.entries[0].offset, log_names)
+    write(station, broadcast, aired, longest_segue * 1us, evening.entries[0].offset, log_files)
   expect evenings.single_spaced(printed) == evening.report(dip, longest_segue)
 }
 
