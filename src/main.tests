@@ -1728,3 +1728,59 @@ test "any logs with no events add just their warnings, in order" (seed: Int, tic
     }
   })
 }
+
+test "a song is one line however its accents were logged, and is sorted as composed"
+    with scenarios {
+  with_tool(() => {
+    write_file("station.txt", "player cd -> stream")
+    write_file(
+      "a.log",
+      """
+        2027-01-07T20:00:00Z cd play Bj\u{f6}rk - J\u{f3}ga
+        2027-01-07T20:03:00Z cd play Bjo\u{308}rk - Jo\u{301}ga
+        2027-01-07T20:06:00Z cd play Bjork - Joga
+        2027-01-07T20:07:00Z cd play E\u{301}dith Piaf - Milord
+        2027-01-07T20:08:00Z cd play Fela Kuti - Zombie
+        2027-01-07T20:09:00Z cd stop
+        """,
+    )
+    expect run_command("station.txt a.log --return songs") == CommandResult {
+      stdout: """
+        artist,title,plays,seconds
+        Bj\u{f6}rk,J\u{f3}ga,2,360
+        Bjork,Joga,1,60
+        Fela Kuti,Zombie,1,60
+        \u{c9}dith Piaf,Milord,1,60
+
+        """,
+    }
+  })
+}
+
+test "a return's plays are composed, but the playlist's lines stay as logged" with scenarios {
+  with_tool(() => {
+    write_file("station.txt", "player cd -> stream\nplayer deck -> stream\n")
+    write_file("deck.log", "")
+    write_file(
+      "cd.log",
+      """
+        2027-01-07T20:00:00Z cd play Bjo\u{308}rk - Jo\u{301}ga
+        2027-01-07T20:03:00Z cd play Bjo\u{308}rk - Army of Me
+        """,
+    )
+    expect run_command("station.txt cd.log deck.log --return plays") == CommandResult {
+      stdout: """
+        start,artist,title,seconds,player
+        2027-01-07T20:00:00+00:00,Bj\u{f6}rk,J\u{f3}ga,180,cd
+
+        """,
+      stderr: """
+        Still on air when the logs end: Bjo\u{308}rk - Army of Me [cd]
+        Check deck.log: it has no events
+
+        """,
+    }
+
+    expect run_command("station.txt cd.log").stdout.contains("  Bjo\u{308}rk - Jo\u{301}ga [cd]\n")
+  })
+}

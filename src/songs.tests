@@ -26,6 +26,17 @@ test "it's the printed title that's split and trimmed" {
   expect Song.of_title(logged) == Song { artist, title }
 }
 
+test "a song is composed once it's printable, and nothing else about it changes" {
+  (logged, artist, title) = each(
+    ("Jo\u{301}ga", "", "J\u{f3}ga"),
+    ("Bjo\u{200e}\u{308}rk - A", "Bj\u{f6}rk", "A"),
+    ("e\u{302}\u{323} - e\u{323}\u{302}", "\u{1ec7}", "\u{1ec7}"),
+    ("\u{1112}\u{1161}\u{11ab} - \u{212b}", "\u{d55c}", "\u{c5}"),
+    ("\u{fb01} - \u{301}x\u{b2}", "\u{fb01}", "\u{301}x\u{b2}"),
+  )
+  expect Song.of_title(logged) == Song { artist, title }
+}
+
 // Plays each title for a second.
 fn songs_in(titles: [Str]) -> List<Text> {
   starts = List.filled_by(titles.size, at => "{at} cd play {titles[at]}")
