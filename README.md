@@ -143,10 +143,13 @@ Nina Simone,Feeling Good,1,173
 `seconds` is the audible time, without dips, and isn't rounded. A title is split into artist and
 title at its first ` - `, and with none the artist is empty.
 
-Plays are of one song only if artist and title are printed exactly alike. **So a song that's spelled
-two ways is two songs,** even if just a capital letter differs. Fields are written as they are, so
-have a spreadsheet import the artist and the title as UTF-8 text. Otherwise it may take one such as
-`=1` or `1-2` for a formula or a date.
+Artists and titles are written, matched and sorted in Unicode's composed form (NFC), so it doesn't
+matter whether an accent was logged as a combining mark. The playlist, and the lines that the return
+repeats from it, keep titles as logged. **Otherwise a song that's spelled two ways is two songs,**
+even if just a capital or an accent differs, or a letter is a look-alike from another alphabet.
+
+Nothing is added to a field, so have a spreadsheet import the artist and the title as UTF-8 text.
+Otherwise it may take one such as `=1` or `1-2` for a formula or a date.
 
 Notices go to standard error, and the exit code stays 0. They count the period's plays that were
 left out, and say if the logs begin after `--from` or end before `--to`:
@@ -247,8 +250,8 @@ Only tested:
 - The words, the length and the causes in a segue's note, and that `--segue` leaves the text of the heading, the
   totals, the "Still on air" lines and the warnings as it was.
 - Printing the warnings, with the right log's name, and which rows get one for their length.
-- Finding the players that `--not-music` names, which decides what counts as music, and splitting a
-  title, which decides a play's song.
+- Finding the players that `--not-music` names, which decides what counts as music, and splitting and
+  composing a title, which decides a play's song.
 - Writing a return's plays, songs and notices as text, and that its plays keep the playlist's order.
 
 For those, whole reports and returns are compared with a separate, plain model. It's given random

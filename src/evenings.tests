@@ -13,6 +13,7 @@ const song_titles: List<Text> = [
   "can - Spoon",
   "Can - Spoon - Live",
   "Édith Piaf - Milord",
+  "E\u{301}dith Piaf - Milord",
   `Earth, Wind & Fire - September (12" mix)`,
   "Spoon",
   "Top-of-hour ID",

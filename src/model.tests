@@ -385,7 +385,9 @@ fn field(text: Str) -> Text {
 }
 
 fn Evening.song(self, play: Play) -> (Text, Text) {
-  pieces = @entries[play.track.start].value.split_text(" - ").list()
+  // That's the only accent in the drawn titles.
+  composed = @entries[play.track.start].value.replace("E\u{301}", "\u{c9}")
+  pieces = composed.split_text(" - ").list()
   if pieces.size == 1 { return ("", pieces[0]) }
   (pieces[0].trim(), pieces[1..].join(" - ").trim())
 }
