@@ -235,6 +235,9 @@ Proved of the return:
   February's won't make up what's missing. So run January again once you have the later logs.
 - `--return songs` has the same plays and seconds as `--return plays`. Each song is listed once, in
   order, with just its own plays.
+- Every unlogged control that's to blame for cutting off a playing music player, at any moment of the
+  period that the logs cover, is found for its notice. So is every such player that's unwired, and
+  nothing else is.
 
 Only tested:
 - Reading the options and the right files, what each line means, that a valid line is accepted, and
@@ -249,10 +252,12 @@ Only tested:
   the order of the wiring.
 - The words, the length and the causes in a segue's note, and that `--segue` leaves the text of the heading, the
   totals, the "Still on air" lines and the warnings as it was.
-- Printing the warnings, with the right log's name, and which rows get one for their length.
+- Printing the warnings, with the right log's name, which logs get one for having no events, and
+  which rows get one for their length.
 - Finding the players that `--not-music` names, which decides what counts as music, and splitting and
   composing a title, which decides a play's song.
-- Writing a return's plays, songs and notices as text, and that its plays keep the playlist's order.
+- Writing a return's plays, songs and notices as text, that its plays keep the playlist's order,
+  and that its notices are in order and given once each.
 
 For those, whole reports and returns are compared with a separate, plain model. It's given random
 stations, and logs that are shuffled or have fractions of a second, several offsets, repeated

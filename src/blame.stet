@@ -22,7 +22,7 @@ spec fn is_best_route(station: Wiring, states: [State], source: PartId, route: [
 }
 
 // The part blocks one of the source's best routes.
-spec fn is_to_blame(station: Wiring, states: [State], source: PartId, part: PartId) -> Bool {
+pub spec fn is_to_blame(station: Wiring, states: [State], source: PartId, part: PartId) -> Bool {
   any route: Path {
     is_best_route(station, states, source, route.wires) and any wire in route.wires {
       wire.target == part and not lets_through(station, states, wire)

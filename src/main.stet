@@ -121,6 +121,17 @@ fn prepare_output(options: Options) -> Output {
     last selection.select returned selected and counted == selected
   }
 
+  // A return's notices are written from just the doubts that those logs raise in that period.
+  claim before music_return.doubt_notices(station, noticed) {
+    (last wiring.parse returned wired and wired == station)
+      and last logs.merge returned events
+      and last selection.select(_, _, period, exclusions) returned _
+      and every doubt: Doubt {
+        noticed.has(doubt)
+          == doubts.is_doubt_in(station, events, period, exclusions.not_music, events.size, doubt)
+      }
+  }
+
   claim if succeeds and options.form == :plays {
     last music_return.plays_csv returned text and result.text == text
   }

@@ -16,8 +16,19 @@ fn Period.has(self, play: Play) -> Bool {
   true
 }
 
+pub spec fn Period.has_moment(self, moment: Int) -> Bool {
+  (if @start is some(start) { start.micros() <= moment })
+    and if @end is some(end) { moment < end.micros() }
+}
+
 // Whether any time from `start` until `end` is in the period.
 pub fn Period.overlaps(self, start: Moment, end: Moment) -> Bool {
+  claim result == any moment in start.micros()..end.micros() { @has_moment(moment) }
+
+  prove if max(start, @start else start) < min(end, @end else end) {
+    @has_moment(max(start, @start else start).micros())
+  }
+
   max(start, @start else start) < min(end, @end else end)
 }
 

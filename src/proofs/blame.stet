@@ -211,6 +211,24 @@ proof fn sound_never_passes_a_blocker(
   }
 }
 
+pub proof fn only_controls_are_to_blame(
+  station: Wiring,
+  states: [State],
+  source: PartId,
+  part: PartId,
+) {
+  require states.size == station.parts.size, is_to_blame(station, states, source, part)
+  claim station.parts.get(part) is some(control) and control.kind is :fader | :switch
+
+  prove every route: Path {
+    every at, wire in route.wires {
+      if is_best_route(station, states, source, route.wires) { station.wires.has(wire) }
+    }
+  } by {
+    routes.cut_at(station, source, stream, route.wires, at)
+  }
+}
+
 proof fn clear_route_is_open(station: Wiring, states: [State], start: Int, route: [Wire]) {
   require is_route(station, start, stream, route),
     every wire in route { lets_through(station, states, wire) }

@@ -1,7 +1,7 @@
 // Why following the events one at a time gives the states that `states_at` describes.
 part of replay
 
-spec fn are_states_after(station: Wiring, events: [Event], states: [State]) -> Bool {
+pub spec fn are_states_after(station: Wiring, events: [Event], states: [State]) -> Bool {
   states.size == station.parts.size
     and every part in 0..states.size { states[part] == state_after(events, part) }
 }
@@ -11,7 +11,13 @@ proof fn neighbors_in_order(events: [Event]) {
   claim is_in_time_order(events)
 }
 
-proof fn between_events(station: Wiring, events: [Event], done: Int, states: [State], moment: Int) {
+pub proof fn between_events(
+  station: Wiring,
+  events: [Event],
+  done: Int,
+  states: [State],
+  moment: Int,
+) {
   require is_in_time_order(events), 0 < done <= events.size
   require are_states_after(station, events[..done], states)
   require events[done - 1].at.micros() <= moment
@@ -22,7 +28,7 @@ proof fn between_events(station: Wiring, events: [Event], done: Int, states: [St
   filter_none(events[done..], event => event.at.micros() <= moment)
 }
 
-proof fn one_more_event(events: [Event], event: Event, part: Int) {
+pub proof fn one_more_event(events: [Event], event: Event, part: Int) {
   require events.size < 1 << 56
 
   spec before = state_after(events, part)
