@@ -103,7 +103,7 @@ The third is for a row of any kind whose LENGTH is more than an hour. It may be 
 log or a `stop` may be missing.
 
 A report with no warnings can still be wrong. They miss:
-- a log that wasn't given, or that lost only some of its events, unless that makes a long row
+- a log that's left off the command line, unless that makes a long row
 - a hole in the logs that leaves no row longer than an hour, such as a short one, or one in the
   faders' log while the players carry on
 - other swaps of events that have the same time, such as two fader levels or two `play`s
@@ -266,8 +266,10 @@ titles, crowded instants, many gaps or long holes.
 It isn't proved that every run finishes, or that none panics. Indexes and the like are checked at
 run time, where a failure would stop the program before it prints.
 
-A script also runs a year of logs. Its 2.1 million events take about 2 seconds and 430 MB of memory,
+A script also runs a year of logs. Its 2.1 million events take about 2 seconds and 440 MB of memory,
 and a return of them takes no more.
 Silences cost more when they have many causes, since each one is explained. With 8 mics left on
 behind closed faders in four studios, and a silence after every track, a year's 350,000 events took
 under a second and 300 MB.
+A return does like work for each player that's playing off air in its period, for as long as any
+control is unlogged. With 32 such players on a matrix of 1,024 faders, a week took about a second.

@@ -1,4 +1,6 @@
 # Reviews
+The second review's bug has since been fixed, and the owner has settled questions 1, 5, 8 and 10, as
+README.md now describes. The other questions stand.
 
 ## 2027-01-07, at 0a61eed
 **No bug found.** Tried on the built program:

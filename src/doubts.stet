@@ -22,7 +22,7 @@ spec fn is_doubt(station: Wiring, states: [State], not_music: [PartId], doubt: D
     }
 }
 
-// The doubt held at some moment of the period that these events cover.
+// The doubt held at some moment of the period that the first `until` events cover.
 pub spec fn is_doubt_in(
   station: Wiring,
   events: [Event],
@@ -67,6 +67,7 @@ fn unlogged_blockers(
     .map(blocker => Doubt { player, control: blocker.part })
 }
 
+// The doubts that hold while the parts are in these states.
 fn doubts_in(station: Wiring, states: [State], not_music: [PartId]) -> List<Doubt> {
   require states.size == station.parts.size
   claim every doubt: Doubt {
