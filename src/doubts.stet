@@ -31,10 +31,11 @@ pub spec fn is_doubt_in(
   until: Int,
   doubt: Doubt,
 ) -> Bool {
-  0 < until <= events.size and any moment in events[0].at.micros()..events[until - 1].at.micros() {
-    period.has_moment(moment)
-      and is_doubt(station, states_at(station, events, moment), not_music, doubt)
-  }
+  0 < until <= events.size
+    and any moment in events[0].time.at.micros()..events[until - 1].time.at.micros() {
+      period.has_moment(moment)
+        and is_doubt(station, states_at(station, events, moment), not_music, doubt)
+    }
 }
 
 fn unlogged_blockers(
@@ -130,13 +131,13 @@ pub fn find(station: Wiring, events: [Event], period: Period, not_music: [PartId
       }
     }
 
-    prove every moment in events[max(at - 1, 0)].at.micros()..event.at.micros() {
+    prove every moment in events[max(at - 1, 0)].time.at.micros()..event.time.at.micros() {
       states_at(station, events, moment) == states
     } by {
       replay.between_events(station, events, at, states, moment)
     }
 
-    if at > 0 and not is_checked and period.overlaps(events[at - 1].at, event.at) {
+    if at > 0 and not is_checked and period.overlaps(events[at - 1].time.at, event.time.at) {
       found.extend(doubts_in(station, states, not_music))
       is_checked = true
     }

@@ -14,7 +14,10 @@ pub type Action = play(title: Text) | pause | resume | set(Setting)
 // Where an event was read. `log` is its file's position among the logs that were given.
 pub data Origin { log: Size, line: Int }
 
-pub data Event { at: Moment, offset: time.Offset, part: PartId, action: Action, origin: Origin }
+// A time as the logs write it. Options take the same.
+pub data Time { at: Moment, offset: time.Offset }
+
+pub data Event { time: Time, part: PartId, action: Action, origin: Origin }
 
 const full_level = 100
 
@@ -59,9 +62,6 @@ fn parse_action(station: Wiring, part: PartId, text: Str, line: Line) -> Action 
   }
 }
 
-// A time as the logs write it. Options take the same.
-pub data Time { at: Moment, offset: time.Offset }
-
 pub Time is Shown {
   fn text(self) -> Text { time.Timestamp.of(@at).format_with_offset(@offset) }
 }
@@ -79,10 +79,9 @@ pub Time is FromText {
   }
 }
 
-fn parse_time(text: Str, line: Line) -> (Moment, time.Offset) {
-  parsed = Time.read(text)
+fn parse_time(text: Str, line: Line) -> Time {
+  Time.read(text)
     else fail line.mistake("expected a time with its offset, such as 2027-01-07T20:00:00+01:00")
-  (parsed.at, parsed.offset)
 }
 
 // Reads what follows an event's time.
@@ -120,13 +119,13 @@ fn parse_event(station: Wiring, line: Line, log: Size) -> Event {
   claim if succeeds { result.origin == Origin { log, line: line.number } }
 
   (time_text, rest) = lines.first_word(line.text)
-  (at, offset) = parse_time(time_text, line)
+  event_time = parse_time(time_text, line)
   (part, action) = parse_part_and_action(station, rest, line)
   if action is :play(title) and ends_with_event(station, title, line) {
     fail line.mistake("this title has an event in it, so a line break is missing")
   }
 
-  Event { at, offset, part, action, origin: Origin { log, line: line.number } }
+  Event { time: event_time, part, action, origin: Origin { log, line: line.number } }
 }
 
 // Each event says that it's from this log, and they're in the order of their lines.
@@ -154,7 +153,7 @@ pub spec fn all_events(logs: [List<Event>]) -> [Event] { logs.flat_map(log => lo
 
 pub spec fn is_in_time_order(events: [Event]) -> Bool {
   every later in 0..events.size {
-    every earlier in 0..later { events[earlier].at <= events[later].at }
+    every earlier in 0..later { events[earlier].time.at <= events[later].time.at }
   }
 }
 
@@ -165,14 +164,14 @@ pub spec fn are_numbered(logs: [List<Event>]) -> Bool {
 
 // The time of a log's earliest event, whichever line that's on.
 spec fn beginning(log: [Event]) -> Int {
-  claim every event in log { result <= event.at.micros() }
-  claim log.is_empty() or any event in log { result == event.at.micros() }
+  claim every event in log { result <= event.time.at.micros() }
+  claim log.is_empty() or any event in log { result == event.time.at.micros() }
 
   last = log.last() else return 0
   if log.size == 1 {
-    last.at.micros()
+    last.time.at.micros()
   } else {
-    min(beginning(log[..log.size - 1]), last.at.micros())
+    min(beginning(log[..log.size - 1]), last.time.at.micros())
   }
 }
 
@@ -187,7 +186,7 @@ spec fn goes_first(logs: [List<Event>], a: Origin, b: Origin) -> Bool {
 pub spec fn are_ties_in_order(logs: [List<Event>], events: [Event]) -> Bool {
   every later in 0..events.size {
     every earlier in 0..later {
-      if events[earlier].at == events[later].at {
+      if events[earlier].time.at == events[later].time.at {
         goes_first(logs, events[earlier].origin, events[later].origin)
       }
     }
@@ -220,7 +219,7 @@ pub fn merge(take logs: List<List<Event>>) -> List<Event> {
     events.append(log)
   }
 
-  events.sort_by_int(event => event.at.micros())
+  events.sort_by_int(event => event.time.at.micros())
   prove if are_numbered(given) { are_ties_in_order(given, events) } by {
     joined_in_order(given, ordered)
     ties_stay_in_order(given, all_events(ordered), events)
@@ -232,5 +231,5 @@ pub fn merge(take logs: List<List<Event>>) -> List<Event> {
 fn earliest(log: [Event]) -> Int {
   claim result == beginning(log)
 
-  log.map(event => event.at.micros()).min() else panic("empty logs were removed")
+  log.map(event => event.time.at.micros()).min() else panic("empty logs were removed")
 }

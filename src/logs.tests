@@ -62,7 +62,7 @@ test "a time is cut to the microsecond, and a leap second takes no time" {
     ("2027-01-07T20:00:00.0000019Z", "2027-01-07T20:00:00.000001Z"),
     ("2016-12-31T23:59:60.2Z", "2017-01-01T00:00:00Z"),
   )
-  expect events_in("{written} cd stop")[0].at == events_in("{meant} cd stop")[0].at
+  expect events_in("{written} cd stop")[0].time.at == events_in("{meant} cd stop")[0].time.at
 }
 
 test "a title may resemble an event" {

@@ -183,7 +183,7 @@ fn prepare_output(options: Options) -> Output {
 
   aired = plays.find(broadcast.timeline, options.longest_dip)
   proof plays_follow_the_logs(station, events, broadcast, options.longest_dip, aired)
-  offset = events[0].offset
+  offset = events[0].time.offset
   form = options.form else {
     longest_segue = options.longest_segue else 0s
     return Output {

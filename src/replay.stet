@@ -38,7 +38,7 @@ pub spec fn state_after(events: [Event], part: Int) -> State {
 
 // How the events have set each part at a moment. Those at that very moment have all taken effect.
 pub spec fn states_at(station: Wiring, events: [Event], moment: Int) -> [State] {
-  so_far = events.filter(event => event.at.micros() <= moment)
+  so_far = events.filter(event => event.time.at.micros() <= moment)
   range_list(0, station.parts.size).map(part => state_after(so_far, part))
 }
 
@@ -46,7 +46,7 @@ pub spec fn states_at(station: Wiring, events: [Event], moment: Int) -> [State] 
 // event.
 pub spec fn is_on_air(station: Wiring, events: [Event], track: TrackId, moment: Int) -> Bool {
   last = events.last() else return false
-  events[0].at.micros() <= moment < last.at.micros()
+  events[0].time.at.micros() <= moment < last.time.at.micros()
     and sound.is_track_heard(station, states_at(station, events, moment), track)
 }
 
@@ -60,7 +60,7 @@ pub spec fn resumes_nothing(events: [Event], at: Int) -> Bool {
 spec fn false_start(earlier: [Event], next: Event) -> TrackId? {
   :playing(track) | :paused(track) = state_after(earlier, next.part) else return none
   play = try starts(earlier).get(track)
-  if next.action is :set(:stopped) and next.at == play.at { track } else { none }
+  if next.action is :set(:stopped) and next.time.at == play.time.at { track } else { none }
 }
 
 pub spec fn false_starts_in(events: [Event]) -> [TrackId] {
@@ -75,7 +75,7 @@ pub spec fn are_tracks_of(events: [Event], tracks: [Track]) -> Bool {
   tracks.size == starts(events).size and every id, start in starts(events) {
     start.action == :play(tracks[id].title)
       and start.part == tracks[id].player
-      and start.at == tracks[id].started
+      and start.time.at == tracks[id].started
       and start.origin == tracks[id].origin
   }
 }
@@ -84,8 +84,8 @@ pub spec fn are_tracks_of(events: [Event], tracks: [Track]) -> Bool {
 pub spec fn is_replay(station: Wiring, events: [Event], broadcast: Broadcast) -> Bool {
   timeline = broadcast.timeline
   not events.is_empty()
-    and timeline.start == events[0].at
-    and timeline.end == events[events.size - 1].at
+    and timeline.start == events[0].time.at
+    and timeline.end == events[events.size - 1].time.at
     and holds_what_was_heard(station, events, timeline)
     and is_sound_of(
       station,
@@ -106,7 +106,7 @@ pub spec fn holds_what_was_heard(station: Wiring, events: [Event], timeline: Tim
 pub proof fn no_false_start_is_missed(events: [Event], play: Int, stop: Int) {
   require 0 <= play < stop < events.size
   require events[play].action is :play(_), events[stop].action is :set(:stopped)
-  require events[play].part == events[stop].part, events[play].at == events[stop].at
+  require events[play].part == events[stop].part, events[play].time.at == events[stop].time.at
   require every between in play + 1..stop {
     events[between].part != events[play].part or events[between].action is :pause | :resume
   }
@@ -129,7 +129,7 @@ pub fn next_state(state: State, action: Action, new_track: TrackId) -> State {
 
 // The events have to be in order of time. All those at one instant take effect together.
 pub fn run(station: Wiring, events: [Event]) -> Broadcast {
-  require every at in 1..events.size { events[at - 1].at <= events[at].at }
+  require every at in 1..events.size { events[at - 1].time.at <= events[at].time.at }
   claim if succeeds { is_replay(station, events, result) }
 
   // Nothing else is refused.
@@ -139,23 +139,23 @@ pub fn run(station: Wiring, events: [Event]) -> Broadcast {
   proof neighbors_in_order(events)
   first = events.first() else fail NoEvents {}
   var states = List.filled(station.parts.size, State.unlogged)
-  var tracks = List<Track>(), false_starts = List<TrackId>(), timeline = Timeline(first.at)
+  var tracks = List<Track>(), false_starts = List<TrackId>(), timeline = Timeline(first.time.at)
   for at, event in events {
     invariant are_tracks_of(events[..at], tracks)
     invariant holds_what_was_heard(station, events, timeline)
-    invariant timeline.start == first.at and timeline.end == events[max(at - 1, 0)].at
+    invariant timeline.start == first.time.at and timeline.end == events[max(at - 1, 0)].time.at
 
-    prove every moment in timeline.end.micros()..event.at.micros() {
+    prove every moment in timeline.end.micros()..event.time.at.micros() {
       states_at(station, events, moment) == states
     } by {
       between_events(station, events, at, states, moment)
     }
 
-    if event.at > timeline.end {
+    if event.time.at > timeline.end {
       heard = sound.of(station, states)
       spec before = timeline
       spec added = heard
-      timeline.extend(event.at, heard)
+      timeline.extend(event.time.at, heard)
       prove every moment in timeline.start.micros()..timeline.end.micros() {
         is_sound_of(station, states_at(station, events, moment), timeline.sound_at(moment))
       } by {
@@ -170,7 +170,7 @@ pub fn run(station: Wiring, events: [Event]) -> Broadcast {
 
     if event.action is :set(:stopped)
         and states[event.part] is :playing(track) | :paused(track)
-        and tracks[track].started == event.at {
+        and tracks[track].started == event.time.at {
       false_starts.push(track)
     }
 
@@ -183,7 +183,7 @@ pub fn run(station: Wiring, events: [Event]) -> Broadcast {
 
     states[event.part] = next_state(states[event.part], event.action, tracks.size)
     if event.action is :play(title) {
-      tracks.push(Track { title, player: event.part, started: event.at, origin: event.origin })
+      tracks.push(Track { title, player: event.part, started: event.time.at, origin: event.origin })
     }
 
     prove every part in 0..states.size { states[part] == state_after(events[..at + 1], part) } by {

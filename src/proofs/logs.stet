@@ -67,6 +67,6 @@ proof fn joined_in_order(given: [List<Event>], ordered: [List<Event>]) {
 
 proof fn ties_stay_in_order(given: [List<Event>], joined: [Event], events: [Event]) {
   require all_go_first(given, joined)
-  require keeps_ties(events, joined, (a, b) => a.at.micros() < b.at.micros())
+  require keeps_ties(events, joined, (a, b) => a.time.at.micros() < b.time.at.micros())
   claim are_ties_in_order(given, events)
 }

@@ -7,7 +7,7 @@ pub spec fn are_states_after(station: Wiring, events: [Event], states: [State]) 
 }
 
 proof fn neighbors_in_order(events: [Event]) {
-  require every at in 1..events.size { events[at - 1].at <= events[at].at }
+  require every at in 1..events.size { events[at - 1].time.at <= events[at].time.at }
   claim is_in_time_order(events)
 }
 
@@ -20,12 +20,12 @@ pub proof fn between_events(
 ) {
   require is_in_time_order(events), 0 < done <= events.size
   require are_states_after(station, events[..done], states)
-  require events[done - 1].at.micros() <= moment
-  require done == events.size or moment < events[done].at.micros()
+  require events[done - 1].time.at.micros() <= moment
+  require done == events.size or moment < events[done].time.at.micros()
   claim states_at(station, events, moment) == states
 
-  filter_all(events[..done], event => event.at.micros() <= moment)
-  filter_none(events[done..], event => event.at.micros() <= moment)
+  filter_all(events[..done], event => event.time.at.micros() <= moment)
+  filter_none(events[done..], event => event.time.at.micros() <= moment)
 }
 
 pub proof fn one_more_event(events: [Event], event: Event, part: Int) {
@@ -48,7 +48,7 @@ pub proof fn one_more_event(events: [Event], event: Event, part: Int) {
 proof fn stop_is_false_start(events: [Event], play: Int, stop: Int) {
   require 0 <= play < stop < events.size
   require events[play].action is :play(_), events[stop].action is :set(:stopped)
-  require events[play].part == events[stop].part, events[play].at == events[stop].at
+  require events[play].part == events[stop].part, events[play].time.at == events[stop].time.at
   require every between in play + 1..stop {
     events[between].part != events[play].part or events[between].action is :pause | :resume
   }
