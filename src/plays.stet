@@ -31,7 +31,7 @@ pub spec fn heard_micros(stretches: [Stretch], track: TrackId) -> Int {
   })
 }
 
-pub spec fn no_dip_splits(plays: [Play], longest_dip: Duration) -> Bool {
+spec fn no_dip_splits(plays: [Play], longest_dip: Duration) -> Bool {
   every later in 0..plays.size {
     every earlier in 0..later {
       if plays[earlier].track == plays[later].track {
@@ -135,10 +135,8 @@ fn Play.continued(self, heard: Span) -> Play {
 // Returns the plays in the order that they began. A track that comes back within `longest_dip`
 // carries on its play, whatever interrupted it.
 pub fn find(timeline: Timeline, longest_dip: DipLimit) -> List<Play> {
-  // A brief dip never turns one play into two.
-  claim no_dip_splits(result, longest_dip)
-
-  // Plays begin and end just where their tracks did, and none bridges a longer gap.
+  // Plays begin and end just where their tracks did. A brief dip never turns one play into two, and
+  // none bridges a longer gap.
   claim are_plays_of(result, longest_dip, (track, moment) => timeline.has_track(track, moment))
 
   // Each track gets just the time for which it was heard, whatever else was on air.
