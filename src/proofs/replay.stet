@@ -29,7 +29,8 @@ pub proof fn between_events(
 }
 
 pub proof fn one_more_event(events: [Event], event: Event, part: Int) {
-  require events.size < 1 << 56
+  // A `play` numbers its track by counting the earlier ones, so that count has to fit in a TrackId.
+  require TrackId.of(events.size) is not none
 
   spec before = state_after(events, part)
   spec after = state_after(events + [event], part)
