@@ -1,8 +1,9 @@
 // Explains a silence: which faders and switches kept each running source from the stream.
 part proofs/blame
 
+import ./part_state { State, lets_through }
 import ./routes { is_fewest, is_route, obstacles }
-import ./routing { Path, State, has_open_path, is_open_path, lets_through }
+import ./routing { Path, has_open_path, is_open_path }
 import ./wiring { PartId, Wire, Wiring, stream }
 
 // A fader or a switch that was in the way, and how it was set.
@@ -172,7 +173,7 @@ pub fn blockers(
 
       is_next_on_a_best_route =
         from_source[wire.source] == passed and to_stream[wire.target] == fewest - passed - 1
-      if is_next_on_a_best_route and not routing.is_open(station, states, wire) {
+      if is_next_on_a_best_route and not part_state.is_open(station, states, wire) {
         found.add(Blocker { part: wire.target, state: states[wire.target] })
       }
     }

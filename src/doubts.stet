@@ -2,9 +2,10 @@
 // say how it could have reached the stream.
 import ./blame { is_to_blame }
 import ./logs { Event, is_in_time_order }
+import ./part_state { State }
 import ./replay { states_at }
 import ./routes { is_route }
-import ./routing { Path, State }
+import ./routing { Path }
 import ./selection { Period }
 import ./wiring { PartId, Wiring, stream }
 

@@ -3,7 +3,7 @@ part proofs/logs
 
 import time
 import ./lines { Line }
-import ./routing { State }
+import ./part_state { State }
 import ./wiring { PartId, Wire, Wiring }
 
 // Only `play` can put a track on a player.

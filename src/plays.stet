@@ -1,7 +1,7 @@
 // Turns the timeline into plays, which are what the station has to report.
 part proofs/plays
 
-import ./routing { TrackId }
+import ./part_state { TrackId }
 import ./timeline { Span, Stretch, Timeline, found_in_its_stretch }
 
 // The span runs from when the track was first heard to when it was last heard. `audible` is that

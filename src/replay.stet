@@ -2,7 +2,7 @@
 part proofs/replay
 
 import ./logs { Action, Event, Origin, is_in_time_order }
-import ./routing { State, TrackId }
+import ./part_state { State, TrackId }
 import ./sound { Sound, is_sound_of }
 import ./timeline { Timeline }
 import ./wiring { PartId, Wiring }

@@ -6,9 +6,9 @@ import unicode
 import ./airtime
 import ./blame { Blocker, CutOff }
 import ./notation { Notation }
+import ./part_state { TrackId }
 import ./plays { Play }
 import ./replay { Broadcast }
-import ./routing { TrackId }
 import ./segues { Segues }
 import ./talk { Talk }
 import ./timeline { Span, Stretch }

@@ -1,7 +1,8 @@
 // Routes through the wiring, open or not, and how many faders and switches are in their way.
 part proofs/routes
 
-import ./routing { Path, State, lets_through }
+import ./part_state { State, lets_through }
+import ./routing { Path }
 import ./wiring { PartId, Wire, Wiring }
 
 // A chain of the station's wires.
@@ -88,7 +89,7 @@ pub fn fewest_obstacles(
       }
 
       so_far = fewest[near] else continue
-      count = if routing.is_open(station, states, wire) { so_far } else { so_far + 1 }
+      count = if part_state.is_open(station, states, wire) { so_far } else { so_far + 1 }
       if fewest[far] is some(best) and best <= count { continue }
 
       proof one_wire_further(station, states, origin, direction, wire, so_far)

@@ -1,6 +1,7 @@
 // What listeners hear at one moment.
 import ./blame { CutOff }
-import ./routing { State, TrackId, has_open_path }
+import ./part_state { State, TrackId }
+import ./routing { has_open_path }
 import ./wiring { PartId, Wiring }
 
 pub data Sound {

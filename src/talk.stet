@@ -1,5 +1,5 @@
 // Finds when people spoke on air, and which tracks they spoke over.
-import ./routing { TrackId }
+import ./part_state { TrackId }
 import ./timeline { Span, Stretch, Timeline }
 import ./wiring { PartId }
 

@@ -1,7 +1,7 @@
 // The time that the logs cover, cut into stretches in which the sound doesn't change.
 part proofs/timeline
 
-import ./routing { TrackId }
+import ./part_state { TrackId }
 import ./sound { Sound }
 
 // Includes its start but not its end.
