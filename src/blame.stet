@@ -1,9 +1,9 @@
 // Explains a silence: which faders and switches kept each running source from the stream.
 part proofs/blame
 
+import ./blocked_routes { is_fewest, is_route, obstacles }
+import ./open_paths { Path, has_open_path, is_open_path }
 import ./part_state { State, lets_through }
-import ./routes { is_fewest, is_route, obstacles }
-import ./routing { Path, has_open_path, is_open_path }
 import ./wiring { PartId, Wire, Wiring, stream }
 
 // A fader or a switch that was in the way, and how it was set.
@@ -102,7 +102,7 @@ pub fn cut_off_sources(station: Wiring, states: [State]) -> List<CutOff> {
   require states.size == station.parts.size
   claim explains_silence(station, states, result)
 
-  to_stream = routes.fewest_obstacles(station, states, stream, :upstream)
+  to_stream = blocked_routes.fewest_obstacles(station, states, stream, :upstream)
   var cut_off = List<CutOff>()
   for source, state in states {
     // Studio mics stay on all day, so one that's more than a move from air explains nothing.
@@ -142,7 +142,7 @@ pub fn blockers(
   claim every blocker in result {
     station.parts.get(blocker.part) is some(part)
       and part.kind is :fader | :switch
-      and not routes.has_route_with(station, states, source, blocker.part, 0)
+      and not blocked_routes.has_route_with(station, states, source, blocker.part, 0)
   }
 
   // If a source is wired to the stream and can't be heard, something is blamed.
@@ -153,7 +153,7 @@ pub fn blockers(
     }
   }
 
-  from_source = routes.fewest_obstacles(station, states, source, :downstream)
+  from_source = blocked_routes.fewest_obstacles(station, states, source, :downstream)
   fewest = from_source[stream] else return Set()
 
   var found = Set<Blocker>()
@@ -188,7 +188,7 @@ pub fn blockers(
   }
 
   prove every blocker in found {
-    not routes.has_route_with(station, states, source, blocker.part, 0)
+    not blocked_routes.has_route_with(station, states, source, blocker.part, 0)
   } by {
     sound_never_passes_a_blocker(station, states, source, blocker.part)
   }

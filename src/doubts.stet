@@ -1,11 +1,11 @@
 // Finds the players whose music may be missing from a return, because the logs or the wiring don't
 // say how it could have reached the stream.
 import ./blame { is_to_blame }
+import ./blocked_routes { is_route }
 import ./logs { Event, is_in_time_order }
+import ./open_paths { Path }
 import ./part_state { State }
 import ./replay { states_at }
-import ./routes { is_route }
-import ./routing { Path }
 import ./selection { Period }
 import ./wiring { PartId, Wiring, stream }
 
@@ -47,7 +47,7 @@ fn unlogged_blockers(
 ) -> List<Doubt> {
   require states.size == station.parts.size, player < states.size, to_stream.size == states.size
   proved require every part, fewest in to_stream {
-    routes.is_fewest(station, states, part, stream, fewest)
+    blocked_routes.is_fewest(station, states, part, stream, fewest)
   }
 
   claim every doubt: Doubt {
@@ -91,7 +91,7 @@ fn doubts_in(station: Wiring, states: [State], not_music: [PartId]) -> List<Doub
     blame.only_controls_are_to_blame(station, states, player, control)
   }
 
-  to_stream = routes.fewest_obstacles(station, states, stream, :upstream)
+  to_stream = blocked_routes.fewest_obstacles(station, states, stream, :upstream)
   var found = List<Doubt>()
   for player, state in states {
     invariant every doubt: Doubt {

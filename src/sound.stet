@@ -1,7 +1,9 @@
 // What listeners hear at one moment.
+part proofs/sound
+
 import ./blame { CutOff }
+import ./open_paths { has_open_path }
 import ./part_state { State, TrackId }
-import ./routing { has_open_path }
 import ./wiring { PartId, Wiring }
 
 pub data Sound {
@@ -33,17 +35,11 @@ pub spec fn is_sound_of(station: Wiring, states: [State], heard: Sound) -> Bool 
     }
 }
 
-// Equal sounds differ at most in the order of their blockers, which is no part of the truth.
-pub proof fn equal_sound_is_as_true(station: Wiring, states: [State], heard: Sound, same: Sound) {
-  require is_sound_of(station, states, heard), same == heard
-  claim is_sound_of(station, states, same)
-}
-
 pub fn of(station: Wiring, states: [State]) -> Sound {
   require states.size == station.parts.size
   claim is_sound_of(station, states, result)
 
-  is_connected = routing.connected(station, states)
+  is_connected = open_paths.connected(station, states)
   var tracks = List<TrackId>(), mics = List<PartId>()
   for part, state in states {
     if not is_connected[part] { continue }

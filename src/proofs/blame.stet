@@ -72,7 +72,7 @@ proof fn counts_show_blame(
       }
     }
   } by {
-    routes.cut_at(station, source, stream, route.wires, at)
+    blocked_routes.cut_at(station, source, stream, route.wires, at)
     best_route_has_best_halves(
       station,
       states,
@@ -107,7 +107,7 @@ proof fn through_wire(
   claim is_route(station, source, stream, first + [wire] + rest)
   claim obstacles(station, states, first + [wire] + rest)
     == obstacles(station, states, first) + 1 + obstacles(station, states, rest)
-  claim routes.has_route_with(
+  claim blocked_routes.has_route_with(
     station,
     states,
     source,
@@ -115,8 +115,8 @@ proof fn through_wire(
     obstacles(station, states, first) + 1 + obstacles(station, states, rest),
   )
 
-  routes.joined(station, source, wire.source, wire.target, first, [wire])
-  routes.joined(station, source, wire.target, stream, first + [wire], rest)
+  blocked_routes.joined(station, source, wire.source, wire.target, first, [wire])
+  blocked_routes.joined(station, source, wire.target, stream, first + [wire], rest)
 }
 
 proof fn best_halves_make_a_best_route(
@@ -129,8 +129,8 @@ proof fn best_halves_make_a_best_route(
   fewest: Size,
 ) {
   require station.wires.has(wire), not lets_through(station, states, wire)
-  require routes.has_route_with(station, states, source, wire.source, before)
-  require routes.has_route_with(station, states, wire.target, stream, after)
+  require blocked_routes.has_route_with(station, states, source, wire.source, before)
+  require blocked_routes.has_route_with(station, states, wire.target, stream, after)
   require is_fewest(station, states, source, stream, fewest), before + 1 + after == fewest
   claim is_to_blame(station, states, source, wire.target)
 
@@ -171,7 +171,7 @@ proof fn best_route_has_best_halves(
     and after is some(rest_count)
     and first_count + 1 + rest_count == fewest
 
-  routes.cut_at(station, source, stream, route, at)
+  blocked_routes.cut_at(station, source, stream, route, at)
   prove every first: Path {
     every rest: Path {
       if is_route(station, source, wire.source, first.wires)
@@ -193,7 +193,7 @@ proof fn sound_never_passes_a_blocker(
   part: PartId,
 ) {
   require is_to_blame(station, states, source, part)
-  claim not routes.has_route_with(station, states, source, part, 0)
+  claim not blocked_routes.has_route_with(station, states, source, part, 0)
 
   prove every route: Path {
     every at, wire in route.wires {
@@ -206,8 +206,8 @@ proof fn sound_never_passes_a_blocker(
       }
     }
   } by {
-    routes.cut_at(station, source, stream, route.wires, at)
-    routes.joined(station, source, wire.target, stream, other.wires, route.wires[at + 1..])
+    blocked_routes.cut_at(station, source, stream, route.wires, at)
+    blocked_routes.joined(station, source, wire.target, stream, other.wires, route.wires[at + 1..])
   }
 }
 
@@ -225,7 +225,7 @@ pub proof fn only_controls_are_to_blame(
       if is_best_route(station, states, source, route.wires) { station.wires.has(wire) }
     }
   } by {
-    routes.cut_at(station, source, stream, route.wires, at)
+    blocked_routes.cut_at(station, source, stream, route.wires, at)
   }
 }
 
@@ -254,7 +254,7 @@ proof fn something_is_to_blame(station: Wiring, states: [State], source: PartId,
     }
   } by {
     if route.wires.find_where(wire => not lets_through(station, states, wire)) is some(at) {
-      routes.cut_at(station, source, stream, route.wires, at)
+      blocked_routes.cut_at(station, source, stream, route.wires, at)
       found_blame(station, states, source, route, at)
     } else {
       clear_route_is_open(station, states, source, route.wires)
@@ -272,18 +272,18 @@ proof fn one_move_clears_one_obstacle(
   path: [Wire],
 ) {
   require differ_only_at(states, moved, control), is_open_path(station, moved, start, path)
-  claim routes.has_route_with(station, states, start, stream, 0)
-    or (routes.has_route_with(station, states, start, stream, 1)
-      and routes.has_route_with(station, states, control, stream, 0))
+  claim blocked_routes.has_route_with(station, states, start, stream, 0)
+    or (blocked_routes.has_route_with(station, states, start, stream, 1)
+      and blocked_routes.has_route_with(station, states, control, stream, 0))
 
   if path.first() is some(wire) {
     one_move_clears_one_obstacle(station, states, moved, control, wire.target, path[1..])
-    if routes.has_route_with(station, states, wire.target, stream, 0) {
-      routes.one_wire_further(station, states, stream, :upstream, wire, 0)
+    if blocked_routes.has_route_with(station, states, wire.target, stream, 0) {
+      blocked_routes.one_wire_further(station, states, stream, :upstream, wire, 0)
     } else {
-      routes.one_wire_further(station, states, stream, :upstream, wire, 1)
+      blocked_routes.one_wire_further(station, states, stream, :upstream, wire, 1)
     }
   } else {
-    routes.found_route(station, states, start, stream, Path { wires: [] })
+    blocked_routes.found_route(station, states, start, stream, Path { wires: [] })
   }
 }

@@ -1,8 +1,9 @@
-// Routes through the wiring, open or not, and how many faders and switches are in their way.
-part proofs/routes
+// Counts the faders and switches in the way of each route, to find what's to blame for a source
+// that isn't heard. Only the search in open_paths.stet decides what's on air.
+part proofs/blocked_routes
 
+import ./open_paths { Path }
 import ./part_state { State, lets_through }
-import ./routing { Path }
 import ./wiring { PartId, Wire, Wiring }
 
 // A chain of the station's wires.

@@ -1,5 +1,5 @@
 // How routes are joined and cut, and why `fewest_obstacles` ends with the best ones.
-part of routes
+part of blocked_routes
 
 pub proof fn found_route(station: Wiring, states: [State], start: Int, end: Int, route: Path) {
   require is_route(station, start, end, route.wires)
