@@ -5,7 +5,7 @@ import ./blocked_routes { is_route }
 import ./logs { Event, is_in_time_order }
 import ./open_paths { Path }
 import ./part_state { State }
-import ./replay { states_at }
+import ./playhead { Playhead, states_at }
 import ./selection { Period }
 import ./wiring { PartId, Wiring, stream }
 
@@ -117,41 +117,25 @@ pub fn find(station: Wiring, events: [Event], period: Period, not_music: [PartId
     result.has(doubt) == is_doubt_in(station, events, period, not_music, events.size, doubt)
   }
 
-  var states = List.filled(station.parts.size, State.unlogged), started: Size = 0
-  var found = Set<Doubt>(), is_checked = false
-  for at, event in events {
-    invariant replay.are_states_after(station, events[..at], states)
-    invariant started == replay.starts(events[..at]).size
+  var head = Playhead(station, events), found = Set<Doubt>(), is_checked = false
+  for at in 0..events.size {
+    invariant head.station == station and head.events == events and head.done == at
     invariant every doubt: Doubt {
       found.has(doubt) == is_doubt_in(station, events, period, not_music, at, doubt)
     }
 
     invariant if is_checked {
       every doubt: Doubt {
-        if is_doubt(station, states, not_music, doubt) { found.has(doubt) }
+        if is_doubt(station, head.states, not_music, doubt) { found.has(doubt) }
       }
     }
 
-    prove every moment in events[max(at - 1, 0)].time.at.micros()..event.time.at.micros() {
-      states_at(station, events, moment) == states
-    } by {
-      replay.between_events(station, events, at, states, moment)
-    }
-
-    if at > 0 and not is_checked and period.overlaps(events[at - 1].time.at, event.time.at) {
-      found.extend(doubts_in(station, states, not_music))
+    if head.steady_span() is some(span) and not is_checked and period.overlaps(span) {
+      found.extend(doubts_in(station, head.states, not_music))
       is_checked = true
     }
 
-    next = replay.next_state(states[event.part], event.action, started)
-    if next != states[event.part] { is_checked = false }  // Most moves of a fader change nothing.
-    states[event.part] = next
-    if event.action is :play(_) { started += 1 }
-    prove every part in 0..states.size {
-      states[part] == replay.state_after(events[..at + 1], part)
-    } by {
-      replay.one_more_event(events[..at], event, part)
-    }
+    if head.advance() { is_checked = false }  // Most moves of a fader change nothing.
   }
 
   found.into_list().sorted_by(doubt => (doubt.player, doubt.control else stream))

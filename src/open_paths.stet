@@ -1,8 +1,7 @@
 // Finds which parts have an open path to the stream, and so what's on air.
 //
-// The search in blocked_routes.stet could tell that too, from a count of no obstacles. But this one
-// runs at every instant of the logs, and with that one a year's return takes about a tenth more
-// work.
+// The search in blocked_routes.stet could tell that too, from a count of no obstacles. But this is
+// asked at every instant of the logs, and counting would add about a tenth to a return's work.
 part proofs/open_paths
 
 import ./part_state { State, is_open, lets_through }

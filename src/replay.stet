@@ -1,8 +1,9 @@
 // Replays events through the wiring, to find what was on the stream at each moment.
 part proofs/replay
 
-import ./logs { Action, Event, Origin, is_in_time_order }
-import ./part_state { State, TrackId }
+import ./logs { Event, Origin, is_in_time_order }
+import ./part_state { TrackId }
+import ./playhead { Playhead, starts, state_after, states_at }
 import ./sound { Sound, is_sound_of }
 import ./timeline { Timeline }
 import ./wiring { PartId, Wiring }
@@ -21,26 +22,6 @@ pub data NoEvents {}
 
 // Something began to play, but the logs don't say what, so it can't be reported.
 pub data NothingToResume { origin: Origin }
-
-// The `play` events. A track's id is its position among them.
-pub spec fn starts(events: [Event]) -> [Event] { events.filter(event => event.action is :play(_)) }
-
-// What the events say of a part. Its latest setting or `play` decides, and a track is paused if the
-// player's very last event is a `pause`.
-pub spec fn state_after(events: [Event], part: Int) -> State {
-  at = events.find_last_where(event => event.part == part and event.action is :play(_) | :set(_))
-    else return :unlogged
-  if events[at].action is :set(setting) { return setting }
-  track = TrackId.of(starts(events[..at]).size) else return :unlogged  // No real list is so long.
-  is_paused = events.last_where(event => event.part == part) is some(last) and last.action is :pause
-  if is_paused { :paused(track) } else { :playing(track) }
-}
-
-// How the events have set each part at a moment. Those at that very moment have all taken effect.
-pub spec fn states_at(station: Wiring, events: [Event], moment: Int) -> [State] {
-  so_far = events.filter(event => event.time.at.micros() <= moment)
-  range_list(0, station.parts.size).map(part => state_after(so_far, part))
-}
 
 // The logs put this track on air at this moment. They say nothing of the time after their last
 // event.
@@ -117,16 +98,6 @@ pub proof fn no_false_start_is_missed(events: [Event], play: Int, stop: Int) {
   stays_listed(events, stop)
 }
 
-// `new_track` is the id that a `play` gives its track.
-pub fn next_state(state: State, action: Action, new_track: TrackId) -> State {
-  match action {
-    :play(_) => :playing(new_track)
-    :pause => if state is :playing(track) { :paused(track) } else { state }
-    :resume => if state is :paused(track) { :playing(track) } else { state }
-    :set(next) => next
-  }
-}
-
 // The events have to be in order of time. All those at one instant take effect together.
 pub fn run(station: Wiring, events: [Event]) -> Broadcast {
   require every at in 1..events.size { events[at - 1].time.at <= events[at].time.at }
@@ -138,24 +109,19 @@ pub fn run(station: Wiring, events: [Event]) -> Broadcast {
 
   proof neighbors_in_order(events)
   first = events.first() else fail NoEvents {}
-  var states = List.filled(station.parts.size, State.unlogged)
+  var head = Playhead(station, events)
   var tracks = List<Track>(), false_starts = List<TrackId>(), timeline = Timeline(first.time.at)
   for at, event in events {
+    invariant head.station == station and head.events == events and head.done == at
     invariant are_tracks_of(events[..at], tracks)
     invariant holds_what_was_heard(station, events, timeline)
     invariant timeline.start == first.time.at and timeline.end == events[max(at - 1, 0)].time.at
 
-    prove every moment in timeline.end.micros()..event.time.at.micros() {
-      states_at(station, events, moment) == states
-    } by {
-      between_events(station, events, at, states, moment)
-    }
-
-    if event.time.at > timeline.end {
-      heard = sound.of(station, states)
+    if head.steady_span() is some(span) {
+      heard = sound.of(station, head.states)
       spec before = timeline
       spec added = heard
-      timeline.extend(event.time.at, heard)
+      timeline.extend(span.end, heard)
       prove every moment in timeline.start.micros()..timeline.end.micros() {
         is_sound_of(station, states_at(station, events, moment), timeline.sound_at(moment))
       } by {
@@ -169,7 +135,7 @@ pub fn run(station: Wiring, events: [Event]) -> Broadcast {
     }
 
     if event.action is :set(:stopped)
-        and states[event.part] is :playing(track) | :paused(track)
+        and head.states[event.part] is :playing(track) | :paused(track)
         and tracks[track].started == event.time.at {
       false_starts.push(track)
     }
@@ -177,19 +143,16 @@ pub fn run(station: Wiring, events: [Event]) -> Broadcast {
     // The proof is slow without this.
     prove false_starts == false_starts_in(events[..at + 1])
 
-    if event.action is :resume and states[event.part] is not :playing(_) | :paused(_) {
+    if event.action is :resume and head.states[event.part] is not :playing(_) | :paused(_) {
       fail NothingToResume { origin: event.origin }
     }
 
-    states[event.part] = next_state(states[event.part], event.action, tracks.size)
     if event.action is :play(title) {
       tracks.push(Track { title, player: event.part, started: event.time.at, origin: event.origin })
     }
 
-    prove every part in 0..states.size { states[part] == state_after(events[..at + 1], part) } by {
-      one_more_event(events[..at], event, part)
-    }
+    head.advance()
   }
 
-  Broadcast { tracks, timeline, last_sound: sound.of(station, states), false_starts }
+  Broadcast { tracks, timeline, last_sound: sound.of(station, head.states), false_starts }
 }

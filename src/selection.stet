@@ -3,7 +3,7 @@ part proofs/selection
 
 import ./plays { Play, are_plays_of }
 import ./replay { Track }
-import ./timeline { Timeline }
+import ./timeline { Span, Timeline }
 import ./wiring { PartId }
 
 // Includes its start but not its end. Either may be left open.
@@ -21,15 +21,13 @@ pub spec fn Period.has_moment(self, moment: Int) -> Bool {
     and if @end is some(end) { moment < end.micros() }
 }
 
-// Whether any time from `start` until `end` is in the period.
-pub fn Period.overlaps(self, start: Moment, end: Moment) -> Bool {
-  claim result == any moment in start.micros()..end.micros() { @has_moment(moment) }
+pub fn Period.overlaps(self, span: Span) -> Bool {
+  claim result == any moment in span.start.micros()..span.end.micros() { @has_moment(moment) }
 
-  prove if max(start, @start else start) < min(end, @end else end) {
-    @has_moment(max(start, @start else start).micros())
-  }
+  (start, end) = (max(span.start, @start else span.start), min(span.end, @end else span.end))
+  prove if start < end { @has_moment(start.micros()) }
 
-  max(start, @start else start) < min(end, @end else end)
+  start < end
 }
 
 // Which plays are left out: those of some players, and those that were heard too briefly.
