@@ -6,10 +6,10 @@ part proofs/main
 import cli
 import io
 import system
-import ./doubts { Doubt }
 import ./lines { Mistake }
 import ./logs { Event }
 import ./music_return { Form }
+import ./off_air { OffAir }
 import ./plays { DipLimit, Play, are_plays_of }
 import ./replay { Broadcast, is_on_air, is_replay }
 import ./report { LogFile }
@@ -121,14 +121,15 @@ fn prepare_output(options: Options) -> Output {
     last selection.select returned selected and counted == selected
   }
 
-  // A return's notices are written from just the doubts that those logs raise in that period.
-  claim before music_return.doubt_notices(station, noticed) {
+  // A return's notices are written from just the players that those logs kept off air in that
+  // period.
+  claim before music_return.off_air_notices(station, noticed) {
     (last wiring.parse returned wired and wired == station)
       and last logs.merge returned events
       and last selection.select(_, _, period, exclusions) returned _
-      and every doubt: Doubt {
-        noticed.has(doubt)
-          == doubts.is_doubt_in(station, events, period, exclusions.not_music, events.size, doubt)
+      and every off: OffAir {
+        noticed.has(off)
+          == off_air.is_off_air_in(station, events, period, exclusions.not_music, events.size, off)
       }
   }
 
@@ -175,10 +176,10 @@ fn prepare_output(options: Options) -> Output {
 
   // This comes first so that the events, which take much memory, can be freed before any writing.
   period = Period { start: options.from?.at, end: options.to?.at }
-  in_doubt = if options.form is none {
-    List<Doubt>()
+  kept_off = if options.form is none {
+    List<OffAir>()
   } else {
-    doubts.find(station, events, period, not_music)
+    off_air.find(station, events, period, not_music)
   }
 
   aired = plays.find(broadcast.timeline, options.longest_dip)
@@ -201,7 +202,7 @@ fn prepare_output(options: Options) -> Output {
     },
     notices: music_return.left_out_notices(selected)
       + music_return.period_notices(period, broadcast.timeline, return_offset)
-      + music_return.doubt_notices(station, in_doubt)
+      + music_return.off_air_notices(station, kept_off)
       + report.closing_lines(station, broadcast, aired, offset, log_files),
   }
 }

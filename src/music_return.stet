@@ -1,6 +1,6 @@
 // Writes the music return, which is the playlist's plays as CSV.
 import time
-import ./doubts { Doubt }
+import ./off_air { OffAir }
 import ./plays { Play, Total }
 import ./replay { Track }
 import ./selection { Period, Selection }
@@ -84,13 +84,17 @@ pub fn period_notices(period: Period, timeline: Timeline, offset: time.Offset) -
   notices
 }
 
-fn doubt_notice(station: Wiring, doubt: Doubt) -> Text {
-  player = station.parts[doubt.player].name
-  id = doubt.control else return "Check the wiring: player {player} isn't wired to the stream\n"
-  control = station.parts[id]
-  "Check the logs: {control.kind.name} {control.name} not logged yet, cutting off player {player}\n"
+fn off_air_notice(station: Wiring, off: OffAir) -> Text {
+  player = station.parts[off.player].name
+  match off.reason {
+    :unwired => "Check the wiring: player {player} isn't wired to the stream\n"
+    :unlogged(id) => {
+      control = "{station.parts[id].kind.name} {station.parts[id].name}"
+      "Check the logs: {control} not logged yet, cutting off player {player}\n"
+    }
+  }
 }
 
-pub fn doubt_notices(station: Wiring, found: [Doubt]) -> Text {
-  found.map(doubt => doubt_notice(station, doubt)).join("")
+pub fn off_air_notices(station: Wiring, found: [OffAir]) -> Text {
+  found.map(off => off_air_notice(station, off)).join("")
 }

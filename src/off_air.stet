@@ -9,33 +9,42 @@ import ./playhead { Playhead, states_at }
 import ./selection { Period }
 import ./wiring { PartId, Wiring, stream }
 
-// A player was cut off by a control that had had no event. With no control, it isn't wired to the
-// stream.
-pub data Doubt { player: PartId, control: PartId? }
+// The player isn't wired to the stream, or it was cut off by a control that had had no event.
+pub type Reason = unwired | unlogged(control: PartId)
 
-spec fn is_doubt(station: Wiring, states: [State], not_music: [PartId], doubt: Doubt) -> Bool {
-  states.get(doubt.player) is some(:playing(_))
-    and not not_music.has(doubt.player)
-    and if doubt.control is some(control) {
-      is_to_blame(station, states, doubt.player, control) and states.get(control) == State.unlogged
-    } else {
-      every route: Path { not is_route(station, doubt.player, stream, route.wires) }
+// A player that was kept off air while it played. Each of these gets a notice.
+pub data OffAir { player: PartId, reason: Reason }
+
+// The order in which the wiring declares the players, and then the controls. An unwired player has
+// no other reason to be compared with.
+fn OffAir.goes_before(self, other: OffAir) -> Bool {
+  if @player != other.player { return @player < other.player }
+  @reason is :unlogged(control) and other.reason is :unlogged(next) and control < next
+}
+
+spec fn is_off_air(station: Wiring, states: [State], not_music: [PartId], off: OffAir) -> Bool {
+  states.get(off.player) is some(:playing(_))
+    and not not_music.has(off.player)
+    and match off.reason {
+      :unwired => every route: Path { not is_route(station, off.player, stream, route.wires) }
+      :unlogged(control) =>
+        is_to_blame(station, states, off.player, control) and states.get(control) == State.unlogged
     }
 }
 
-// The doubt held at some moment of the period that the first `until` events cover.
-pub spec fn is_doubt_in(
+// It was so at some moment of the period that the first `until` events cover.
+pub spec fn is_off_air_in(
   station: Wiring,
   events: [Event],
   period: Period,
   not_music: [PartId],
   until: Int,
-  doubt: Doubt,
+  off: OffAir,
 ) -> Bool {
   0 < until <= events.size
     and any moment in events[0].time.at.micros()..events[until - 1].time.at.micros() {
       period.has_moment(moment)
-        and is_doubt(station, states_at(station, events, moment), not_music, doubt)
+        and is_off_air(station, states_at(station, events, moment), not_music, off)
     }
 }
 
@@ -44,16 +53,16 @@ fn unlogged_blockers(
   states: [State],
   player: PartId,
   to_stream: [Size?],
-) -> List<Doubt> {
+) -> List<OffAir> {
   require states.size == station.parts.size, player < states.size, to_stream.size == states.size
   proved require every part, fewest in to_stream {
     blocked_routes.is_fewest(station, states, part, stream, fewest)
   }
 
-  claim every doubt: Doubt {
-    result.has(doubt)
-      == (doubt.player == player
-        and doubt.control is some(control)
+  claim every off: OffAir {
+    result.has(off)
+      == (off.player == player
+        and off.reason is :unlogged(control)
         and is_to_blame(station, states, player, control)
         and states.get(control) == State.unlogged)
   }
@@ -66,14 +75,14 @@ fn unlogged_blockers(
 
   blockers
     .filter(blocker => blocker.state is :unlogged)
-    .map(blocker => Doubt { player, control: blocker.part })
+    .map(blocker => OffAir { player, reason: :unlogged(blocker.part) })
 }
 
-// The doubts that hold while the parts are in these states.
-fn doubts_in(station: Wiring, states: [State], not_music: [PartId]) -> List<Doubt> {
+// The players that are kept off air while the parts are in these states.
+fn find_in_states(station: Wiring, states: [State], not_music: [PartId]) -> List<OffAir> {
   require states.size == station.parts.size
-  claim every doubt: Doubt {
-    result.has(doubt) == is_doubt(station, states, not_music, doubt)
+  claim every off: OffAir {
+    result.has(off) == is_off_air(station, states, not_music, off)
   }
 
   var is_any_unlogged = false
@@ -92,15 +101,15 @@ fn doubts_in(station: Wiring, states: [State], not_music: [PartId]) -> List<Doub
   }
 
   to_stream = blocked_routes.fewest_obstacles(station, states, stream, :upstream)
-  var found = List<Doubt>()
+  var found = List<OffAir>()
   for player, state in states {
-    invariant every doubt: Doubt {
-      found.has(doubt) == (doubt.player < player and is_doubt(station, states, not_music, doubt))
+    invariant every off: OffAir {
+      found.has(off) == (off.player < player and is_off_air(station, states, not_music, off))
     }
 
     if state is not :playing(_) or not_music.has(player) { continue }
     if to_stream[player] is none {
-      found.push(Doubt { player, control: none })
+      found.push(OffAir { player, reason: :unwired })
     } else if is_any_unlogged {  // Blame is costly, and most logs soon set every control.
       found += unlogged_blockers(station, states, player, to_stream)
     }
@@ -109,34 +118,35 @@ fn doubts_in(station: Wiring, states: [State], not_music: [PartId]) -> List<Doub
   found
 }
 
-// The timeline only has causes for its silences, so this follows the events again. The doubts are
-// in the order that the wiring declares their players, and then their controls.
-pub fn find(station: Wiring, events: [Event], period: Period, not_music: [PartId]) -> List<Doubt> {
+// The timeline only has causes for its silences, so this goes through the events again.
+pub fn find(station: Wiring, events: [Event], period: Period, not_music: [PartId]) -> List<OffAir> {
   proved require is_in_time_order(events)
-  claim every doubt: Doubt {
-    result.has(doubt) == is_doubt_in(station, events, period, not_music, events.size, doubt)
+  claim every off: OffAir {
+    result.has(off) == is_off_air_in(station, events, period, not_music, events.size, off)
   }
 
-  var head = Playhead(station, events), found = Set<Doubt>(), is_checked = false
+  var head = Playhead(station, events), found = Set<OffAir>(), is_checked = false
   for at in 0..events.size {
     invariant head.station == station and head.events == events and head.done == at
-    invariant every doubt: Doubt {
-      found.has(doubt) == is_doubt_in(station, events, period, not_music, at, doubt)
+    invariant every off: OffAir {
+      found.has(off) == is_off_air_in(station, events, period, not_music, at, off)
     }
 
     invariant if is_checked {
-      every doubt: Doubt {
-        if is_doubt(station, head.states, not_music, doubt) { found.has(doubt) }
+      every off: OffAir {
+        if is_off_air(station, head.states, not_music, off) { found.has(off) }
       }
     }
 
     if head.steady_span() is some(span) and not is_checked and period.overlaps(span) {
-      found.extend(doubts_in(station, head.states, not_music))
+      found.extend(find_in_states(station, head.states, not_music))
       is_checked = true
     }
 
     if head.advance() { is_checked = false }  // Most moves of a fader change nothing.
   }
 
-  found.into_list().sorted_by(doubt => (doubt.player, doubt.control else stream))
+  var listed = found.into_list()
+  listed.sort_with((a, b) => a.goes_before(b))
+  listed
 }
