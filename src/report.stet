@@ -27,7 +27,15 @@ type Report {
   notation: Notation,
 }
 
-type Row { span: Span, length: Duration, what: Text, details: Text }
+// `what` is how the playlist's WHAT column names it.
+table Kind  | what: Str {
+  music     | "music"
+  talk      | "talk"
+  talk_over | "talk-over"
+  silence   | "silence"
+}
+
+type Row { span: Span, length: Duration, kind: Kind, details: Text }
 
 fn Report.part_name(self, part: PartId) -> Text { @station.parts[part].name }
 
@@ -43,19 +51,19 @@ fn Report.play_row(self, play: Play) -> Row {
     details.add(", not counting {@notation.length(dips)} of dips")
   }
 
-  Row { span: play.span, length: play.audible, what: "music", details }
+  Row { span: play.span, length: play.audible, kind: :music, details }
 }
 
 fn Report.talk_row(self, spoken: Talk) -> Row {
-  claim result.what != "music" and result.what != "silence"
+  claim result.kind is :talk | :talk_over
 
   var details = spoken.mics.map(mic => @part_name(mic)).join(", ")
   if not spoken.over.is_empty() {
     details.add(" over {spoken.over.map(track => @track_name(track)).join(", ")}")
   }
 
-  what = if spoken.over.is_empty() { "talk" } else { "talk-over" }
-  Row { span: spoken.span, length: spoken.span.length(), what, details }
+  kind: Kind = if spoken.over.is_empty() { :talk } else { :talk_over }
+  Row { span: spoken.span, length: spoken.span.length(), kind, details }
 }
 
 fn Report.describe_blocker(self, blocker: Blocker) -> Text {
@@ -82,7 +90,7 @@ fn Report.describe_cut_off(self, cut_off: CutOff) -> Text {
 }
 
 fn Report.silence_row(self, silence: Stretch) -> Row {
-  claim result.what == "silence"
+  claim result.kind is :silence
     and result.span == silence.span
     and result.length == silence.span.length()
 
@@ -95,7 +103,7 @@ fn Report.silence_row(self, silence: Stretch) -> Row {
   Row {
     span: silence.span,
     length: silence.span.length(),
-    what: "silence",
+    kind: :silence,
     details: reasons.join("; "),
   }
 }
@@ -112,16 +120,16 @@ spec fn silent_stretches(stretches: [Stretch]) -> [Stretch] {
 
 spec fn lists_silence(rows: [Row], span: Span) -> Bool {
   any row in rows {
-    row.what == "silence" and row.span == span and row.length == span.length()
+    row.kind is :silence and row.span == span and row.length == span.length()
   }
 }
 
 fn Report.rows(self, aired: [Play]) -> List<Row> {
   // Each play has a row, with its own times and track, and no other music is listed.
-  claim result.count(row => row.what == "music") == aired.size
+  claim result.count(row => row.kind is :music) == aired.size
   claim every play in aired {
     any row in result {
-      row.what == "music"
+      row.kind is :music
         and row.span == play.span
         and row.length == play.audible
         and row.details.starts_with(@broadcast.tracks[play.track].title)
@@ -130,14 +138,14 @@ fn Report.rows(self, aired: [Play]) -> List<Row> {
 
   // So does each silence, however short it is.
   spec silences = silent_stretches(@broadcast.timeline.stretches)
-  claim result.count(row => row.what == "silence") == silences.size
+  claim result.count(row => row.kind is :silence) == silences.size
   claim every silence in silences { lists_silence(result, silence.span) }
 
   var rows = aired.map(play => @play_row(play))
   rows += talk.find(@broadcast.timeline).map(spoken => @talk_row(spoken))
   for at, stretch in @broadcast.timeline.stretches {
     // The proof is slow and unsteady without this.
-    invariant rows.count(row => row.what == "silence")
+    invariant rows.count(row => row.kind is :silence)
       == silent_stretches(@broadcast.timeline.stretches[..at]).size
 
     if stretch.sound.is_silent() { rows.push(@silence_row(stretch)) }
@@ -170,10 +178,10 @@ fn Report.segue_note(self, gap: Span) -> Text {
 // The row is the last one of music that ends as a segue begins.
 spec fn is_before_segue(rows: [Row], at: Int, found: Segues) -> Bool {
   0 <= at < rows.size
-    and rows[at].what == "music"
+    and rows[at].kind is :music
     and found.has(rows[at].span.end)
     and every later in at + 1..rows.size {
-      rows[later].what != "music" or rows[later].span.end != rows[at].span.end
+      rows[later].kind is not :music or rows[later].span.end != rows[at].span.end
     }
 }
 
@@ -181,14 +189,14 @@ spec fn is_before_segue(rows: [Row], at: Int, found: Segues) -> Bool {
 spec fn is_kept(before: Row, after: Row, has_note: Bool) -> Bool {
   after.span == before.span
     and after.length == before.length
-    and after.what == before.what
+    and after.kind == before.kind
     and after.details.starts_with(before.details)
     and (after.details.size > before.details.size) == has_note
 }
 
 // The silences in segues are gone, and all other rows are kept, in order.
 spec fn is_folded(rows: [Row], found: Segues, folded: [Row]) -> Bool {
-  kept = rows.filter(row => not (row.what == "silence" and found.has(row.span.start)))
+  kept = rows.filter(row => not (row.kind is :silence and found.has(row.span.start)))
   folded.size == kept.size
     and every at, row in kept { is_kept(row, folded[at], is_before_segue(kept, at, found)) }
 }
@@ -197,7 +205,7 @@ spec fn is_folded(rows: [Row], found: Segues, folded: [Row]) -> Bool {
 fn Report.fold_segues(self, take rows: List<Row>, found: Segues) -> List<Row> {
   claim is_folded(old rows, found, result)
 
-  rows.retain(row => row.what != "silence" or not found.has(row.span.start))
+  rows.retain(row => row.kind is not :silence or not found.has(row.span.start))
   spec kept = rows
   var noted = Set<Moment>()
   for at, edit row in reverse rows {
@@ -209,11 +217,11 @@ fn Report.fold_segues(self, take rows: List<Row>, found: Segues) -> List<Row> {
     invariant every end: Moment {
       noted.has(end)
         == (found.has(end) and any done in at..kept.size {
-          kept[done].what == "music" and kept[done].span.end == end
+          kept[done].kind is :music and kept[done].span.end == end
         })
     }
 
-    if row.what == "music" and found.get(row.span.end) is some(gap) and noted.add(row.span.end) {
+    if row.kind is :music and found.get(row.span.end) is some(gap) and noted.add(row.span.end) {
       row.details.add(@segue_note(gap))
     }
   }
@@ -228,7 +236,7 @@ fn Report.playlist(self, take rows: List<Row>) -> Text {
       @notation.date_and_time(row.span.start),
       @notation.time_of_day(row.span.end),
       @notation.length(row.length),
-      row.what,
+      row.kind.what,
       row.details,
     ])
   }
@@ -269,7 +277,7 @@ fn Report.false_start_warning(self, track: TrackId) -> Text {
 
 fn Report.long_row_warning(self, row: Row) -> Text {
   start = @notation.date_and_time(row.span.start)
-  "Check for missing events: {@notation.length(row.length)} of {row.what} from {start}"
+  "Check for missing events: {@notation.length(row.length)} of {row.kind.what} from {start}"
 }
 
 fn Report.warnings(self, rows: [Row]) -> Text {
@@ -303,10 +311,10 @@ pub fn write(
 
   // Whatever the limit, it still has every play, and every silence that's longer than the limit.
   claim before Report.playlist(_, printed) {
-    printed.count(row => row.what == "music") == aired.size
+    printed.count(row => row.kind is :music) == aired.size
       and (every play in aired {
         any row in printed {
-          row.what == "music" and row.span == play.span and row.length == play.audible
+          row.kind is :music and row.span == play.span and row.length == play.audible
         }
       })
       and every silence in silent_stretches(broadcast.timeline.stretches) {

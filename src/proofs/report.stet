@@ -3,15 +3,15 @@ part of report
 
 proof fn folding_keeps_other_rows(rows: [Row], found: Segues, folded: [Row]) {
   require is_folded(rows, found, folded)
-  claim folded.count(row => row.what == "music") == rows.count(row => row.what == "music")
+  claim folded.count(row => row.kind is :music) == rows.count(row => row.kind is :music)
   claim every row in rows {
-    if row.what != "silence" or not found.has(row.span.start) {
+    if row.kind is not :silence or not found.has(row.span.start) {
       any same in folded {
-        same.what == row.what and same.span == row.span and same.length == row.length
+        same.kind == row.kind and same.span == row.span and same.length == row.length
       }
     }
   }
 
-  kept = rows.filter(row => not (row.what == "silence" and found.has(row.span.start)))
-  prove folded.count(row => row.what == "music") == kept.count(row => row.what == "music")
+  kept = rows.filter(row => not (row.kind is :silence and found.has(row.span.start)))
+  prove folded.count(row => row.kind is :music) == kept.count(row => row.kind is :music)
 }
