@@ -10,8 +10,30 @@ import ./wiring { PartId, Wire, Wiring, stream }
 pub data Blocker { part: PartId, state: State }
 
 // A source that was running but not heard. It has no blockers if no wires lead to the stream.
-// They're a Set so that they keep the order in which they're named, but `==` ignores it.
-pub data CutOff { source: PartId, state: State, blockers: Set<Blocker> }
+// They're in the order that they're named, so compare them by `controls`, and not by `==`.
+pub data CutOff { source: PartId, state: State, blockers: List<Blocker> }
+
+// The same controls, set the same way, are the same cause in whatever order they were found. So
+// this gives them in the wiring's order, which never changes.
+pub fn CutOff.controls(self) -> List<Blocker> {
+  claim every blocker: Blocker { result.has(blocker) == @blockers.has(blocker) }
+
+  @blockers.sorted_by(blocker => blocker.part)
+}
+
+// They differ at most in the order of their blockers.
+pub spec fn are_alike(a: CutOff, b: CutOff) -> Bool {
+  a.source == b.source
+    and a.state == b.state
+    and every blocker: Blocker { a.blockers.has(blocker) == b.blockers.has(blocker) }
+}
+
+pub fn CutOff.is_same_cause(self, other: CutOff) -> Bool {
+  claim if result { are_alike(self, other) }
+
+  if self == other { return true }  // This is usual while a silence lasts, and needs no sorting.
+  @source == other.source and @state == other.state and @controls() == other.controls()
+}
 
 // No route from the source to the stream has fewer things in its way.
 spec fn is_best_route(station: Wiring, states: [State], source: PartId, route: [Wire]) -> Bool {
@@ -36,7 +58,7 @@ spec fn are_blockers_of(
   station: Wiring,
   states: [State],
   source: PartId,
-  named: Set<Blocker>,
+  named: [Blocker],
 ) -> Bool {
   every blocker: Blocker {
     named.has(blocker)
@@ -122,7 +144,7 @@ pub fn blockers(
   states: [State],
   source: PartId,
   to_stream: [Size?],
-) -> Set<Blocker> {
+) -> List<Blocker> {
   require states.size == station.parts.size, source < states.size, to_stream.size == states.size
   proved require every part, fewest in to_stream {
     is_fewest(station, states, part, stream, fewest)
@@ -154,7 +176,7 @@ pub fn blockers(
   }
 
   from_source = blocked_routes.fewest_obstacles(station, states, source, :downstream)
-  fewest = from_source[stream] else return Set()
+  fewest = from_source[stream] else return []
 
   var found = Set<Blocker>()
   for passed in 0..fewest {
@@ -200,5 +222,5 @@ pub fn blockers(
     }
   }
 
-  found
+  found.into_list()
 }

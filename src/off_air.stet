@@ -67,7 +67,7 @@ fn unlogged_blockers(
         and states.get(control) == State.unlogged)
   }
 
-  blockers = blame.blockers(station, states, player, to_stream).keys()
+  blockers = blame.blockers(station, states, player, to_stream)
   prove every control: PartId {
     blockers.has(blame.Blocker { part: control, state: :unlogged })
       == (is_to_blame(station, states, player, control) and states.get(control) == State.unlogged)

@@ -119,18 +119,12 @@ pub fn run(station: Wiring, events: [Event]) -> Broadcast {
 
     if head.steady_span() is some(span) {
       heard = sound.of(station, head.states)
-      spec before = timeline
       spec added = heard
       timeline.extend(span.end, heard)
-      prove every moment in timeline.start.micros()..timeline.end.micros() {
-        is_sound_of(station, states_at(station, events, moment), timeline.sound_at(moment))
+      prove every moment in span.start.micros()..span.end.micros() {
+        is_sound_of(station, head.states, timeline.sound_at(moment))
       } by {
-        sound.equal_sound_is_as_true(
-          station,
-          states_at(station, events, moment),
-          if moment < before.end.micros() { before.sound_at(moment) } else { added },
-          timeline.sound_at(moment),
-        )
+        sound.alike_sound_is_as_true(station, head.states, added, timeline.sound_at(moment))
       }
     }
 

@@ -161,8 +161,7 @@ fn Report.causes_in(self, gap: Span) -> List<CutOff> {
   var seen = Set<(Text, List<Blocker>)>(), causes = List<CutOff>()
   for stretch in @broadcast.timeline.starting_in(gap) {
     for cut_off in stretch.sound.cut_off {
-      blockers = cut_off.blockers.keys().sorted_by(blocker => blocker.part)
-      if seen.put((@source_name(cut_off), blockers)) { causes.push(cut_off) }
+      if seen.put((@source_name(cut_off), cut_off.controls())) { causes.push(cut_off) }
     }
   }
 

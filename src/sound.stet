@@ -14,6 +14,24 @@ pub data Sound {
 
 pub fn Sound.is_silent(self) -> Bool { @tracks.is_empty() and @mics.is_empty() }
 
+// They differ at most in the order of a cause's blockers.
+pub spec fn are_alike(a: Sound, b: Sound) -> Bool {
+  a.tracks == b.tracks
+    and a.mics == b.mics
+    and a.cut_off.size == b.cut_off.size
+    and every at, cut_off in a.cut_off { blame.are_alike(cut_off, b.cut_off[at]) }
+}
+
+// The same sources are heard, or the silence has the same causes.
+pub fn Sound.is_same_as(self, other: Sound) -> Bool {
+  claim if result { are_alike(self, other) }
+
+  @tracks == other.tracks
+    and @mics == other.mics
+    and @cut_off.size == other.cut_off.size
+    and every at, cut_off in @cut_off { cut_off.is_same_cause(other.cut_off[at]) }
+}
+
 // A source is heard if, and only if, it is running and has an open path to the stream.
 pub spec fn is_track_heard(station: Wiring, states: [State], track: TrackId) -> Bool {
   any part in 0..states.size {

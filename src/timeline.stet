@@ -62,19 +62,18 @@ pub fn Timeline.extend(edit self, until: Moment, take heard: Sound) {
 
   // What was recorded earlier stays as it was.
   claim every moment: Int {
-    @sound_at(moment)
-      == if (old @end).micros() <= moment < until.micros() {
-        heard
-      } else {
-        (old self).sound_at(moment)
-      }
+    if (old @end).micros() <= moment < until.micros() {
+      sound.are_alike(@sound_at(moment), heard)
+    } else {
+      @sound_at(moment) == (old self).sound_at(moment)
+    }
   } by {
     stretches_are_in_order(old self)
     found_in_its_stretch(old self, moment)
     found_in_its_stretch(self, moment)
   }
 
-  if edit @stretches.last() is some(last) and last.sound == heard {
+  if edit @stretches.last() is some(last) and last.sound.is_same_as(heard) {
     last.span.end = until
   } else {
     @stretches.push(Stretch { span: Span { start: @end, end: until }, sound: heard })
