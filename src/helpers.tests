@@ -1,5 +1,5 @@
 // A small station, and a short way to write its logs.
-import ./logs
+import ./logs { Event }
 import ./replay { Broadcast }
 import ./wiring { Wiring }
 
@@ -21,9 +21,9 @@ pub fn test_station() -> Wiring {
 
 pub fn second(count: Int) -> Moment { Moment.epoch() + count * 1s }
 
-// Replays events such as "12.5 cd play A", which begin with a number of seconds. The switch is set
+// Reads events such as "12.5 cd play A", which begin with a number of seconds. The switch is set
 // to the desk at second 0.
-pub fn broadcast_of(events: [Str]) -> Broadcast {
+pub fn events_of(events: [Str]) -> List<Event> {
   var log = "{second(0)} studio select desk\n"
   for event in events {
     (digits, some(rest)) = event.cut(' ') else panic("an event has a time and an action")
@@ -33,6 +33,7 @@ pub fn broadcast_of(events: [Str]) -> Broadcast {
     log.add("{second(0) + micros * 1us} {rest}\n")
   }
 
-  station = test_station()
-  replay.run(station, logs.merge([logs.parse(station, log, 0)]))
+  logs.merge([logs.parse(test_station(), log, 0)])
 }
+
+pub fn broadcast_of(events: [Str]) -> Broadcast { replay.run(test_station(), events_of(events)) }

@@ -1,8 +1,6 @@
 // aired [OPTION]... WIRING LOG...
 //
 // Prints what a radio station's listeners heard. This is the only module that uses ports.
-part proofs/main
-
 import cli
 import io
 import system
@@ -10,11 +8,10 @@ import ./lines { Mistake }
 import ./logs { Event }
 import ./music_return { Form }
 import ./off_air { OffAir }
-import ./plays { DipLimit, Play, are_plays_of }
-import ./replay { Broadcast, is_on_air, is_replay }
-import ./report { LogFile }
+import ./plays { DipLimit }
+import ./replay
+import ./report { LogFile, Report }
 import ./selection { Exclusions, Period }
-import ./timeline
 import ./wiring { PartId, Wiring }
 
 // Replays a station's logs through its wiring, and prints what went out on air.
@@ -70,6 +67,13 @@ fn not_music_player(station: Wiring, name: Str) -> PartId {
   fail Failure.wrong_option("--not-music: the wiring has no player called {name}")
 }
 
+// The report is of the wiring that was read, and has just what the merged logs put on air.
+spec fn is_true_to_the_logs(report: Report, longest_dip: Duration) -> Bool {
+  (last wiring.parse returned station and station == report.station)
+    and last logs.merge returned events
+    and report.is_true_to(events, longest_dip)
+}
+
 fn prepare_output(options: Options) -> Output {
   // Every log is merged, just as it was parsed.
   claim before logs.merge(parsed) {
@@ -81,29 +85,16 @@ fn prepare_output(options: Options) -> Output {
   }
 
   // The plays that are reported are just those that the merged logs put on air.
-  claim before report.write(station, broadcast, aired, _, _, _) {
-    (last wiring.parse returned wired and wired == station)
-      and last logs.merge returned events
-      and is_replay(station, events, broadcast)
-      and are_plays_of(
-        aired,
-        options.longest_dip,
-        (track, moment) => is_on_air(station, events, track, moment),
-      )
+  claim before report.write(written, limit) {
+    is_true_to_the_logs(written, options.longest_dip) and limit == (options.longest_segue else 0s)
   }
-
-  claim before report.write(_, _, _, limit, _, _) { limit == (options.longest_segue else 0s) }
 
   // A return is chosen from those same plays, by the period and the length that were given.
   claim before selection.select(tracks, aired, period, exclusions) {
-    last wiring.parse returned station
-      and last logs.merge returned events
-      and replay.are_tracks_of(events, tracks)
-      and are_plays_of(
-        aired,
-        options.longest_dip,
-        (track, moment) => is_on_air(station, events, track, moment),
-      )
+    last Report.new returned made
+      and is_true_to_the_logs(made, options.longest_dip)
+      and tracks == made.broadcast.tracks
+      and aired == made.aired
       and period == Period { start: options.from?.at, end: options.to?.at }
       and exclusions.shortest == (options.shortest else 0s)
   }
@@ -164,7 +155,7 @@ fn prepare_output(options: Options) -> Output {
   })
 
   events = logs.merge(parsed)
-  broadcast = replay.run(station, events) catch e {
+  made = Report(station, events, log_files, options.longest_dip) catch e {
     fail match e {
       replay.NoEvents(_) => Failure.bad_input("the logs have no events")
       replay.NothingToResume(resume) => mistake_in(options.log_files[resume.origin.log], Mistake {
@@ -182,28 +173,21 @@ fn prepare_output(options: Options) -> Output {
     off_air.find(station, events, period, not_music)
   }
 
-  aired = plays.find(broadcast.timeline, options.longest_dip)
-  proof plays_follow_the_logs(station, events, broadcast, options.longest_dip, aired)
-  offset = events[0].time.offset
-  form = options.form else {
-    longest_segue = options.longest_segue else 0s
-    return Output {
-      text: report.write(station, broadcast, aired, longest_segue, offset, log_files),
-    }
-  }
+  form = options.form else return Output { text: report.write(made, options.longest_segue else 0s) }
 
   exclusions = Exclusions { not_music, shortest: options.shortest else 0s }
-  selected = selection.select(broadcast.tracks, aired, period, exclusions)
-  return_offset = options.from?.offset else offset
+  selected = selection.select(made.broadcast.tracks, made.aired, period, exclusions)
+  return_offset = options.from?.offset else made.offset
   Output {
     text: match form {
-      :plays => music_return.plays_csv(station, broadcast.tracks, selected.returned, return_offset)
-      :songs => music_return.songs_csv(broadcast.tracks, selected.returned)
+      :plays =>
+        music_return.plays_csv(station, made.broadcast.tracks, selected.returned, return_offset)
+      :songs => music_return.songs_csv(made.broadcast.tracks, selected.returned)
     },
     notices: music_return.left_out_notices(selected)
-      + music_return.period_notices(period, broadcast.timeline, return_offset)
+      + music_return.period_notices(period, made.broadcast.timeline, return_offset)
       + music_return.off_air_notices(station, kept_off)
-      + report.closing_lines(station, broadcast, aired, offset, log_files),
+      + report.closing_lines(made),
   }
 }
 

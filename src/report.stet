@@ -5,10 +5,11 @@ import time
 import unicode
 import ./airtime
 import ./blame { Blocker, CutOff }
+import ./logs { Event }
 import ./notation { Notation }
 import ./part_state { TrackId }
-import ./plays { Play }
-import ./replay { Broadcast }
+import ./plays { DipLimit, Play, are_plays_of }
+import ./replay { Broadcast, is_on_air, is_replay }
 import ./segues { Segues }
 import ./talk { Talk }
 import ./timeline { Span, Stretch }
@@ -20,11 +21,43 @@ const longest_likely_row = 1h
 // A log that was given on the command line.
 pub data LogFile { name: Text, has_events: Bool }
 
-type Report {
+pub data Report {
   station: read Wiring,
-  broadcast: read Broadcast,
-  log_files: [LogFile],
+  broadcast: Broadcast,
+  aired: List<Play>,
+  log_files: List<LogFile>,  // Indexed by an Origin's `log`.
+  offset: time.Offset,       // The earliest event's.
   notation: Notation,
+}
+
+// It has just what these events put on air, and just the plays that make that up.
+pub spec fn Report.is_true_to(self, events: [Event], longest_dip: Duration) -> Bool {
+  is_replay(@station, events, @broadcast)
+    and are_plays_of(
+      @aired,
+      longest_dip,
+      (track, moment) => is_on_air(@station, events, track, moment),
+    )
+}
+
+// The events have to be in order of time. This doesn't hold on to them, so they can be freed.
+pub fn Report.new(
+  station: Wiring,
+  events: [Event],
+  take log_files: List<LogFile>,
+  longest_dip: DipLimit,
+) -> Report {
+  from station
+  claim if succeeds {
+    result.station == station and result.is_true_to(events, longest_dip)
+  }
+
+  broadcast = replay.run(station, events)
+  aired = plays.find(broadcast.timeline, longest_dip)
+  proof plays_follow_the_logs(station, events, broadcast, longest_dip, aired)
+  offset = events[0].time.offset
+  notation = Notation(broadcast.timeline, offset)
+  Report { station, broadcast, aired, log_files, offset, notation }
 }
 
 // `what` is how the playlist's WHAT column names it.
@@ -124,10 +157,10 @@ spec fn lists_silence(rows: [Row], span: Span) -> Bool {
   }
 }
 
-fn Report.rows(self, aired: [Play]) -> List<Row> {
+fn Report.rows(self) -> List<Row> {
   // Each play has a row, with its own times and track, and no other music is listed.
-  claim result.count(row => row.kind is :music) == aired.size
-  claim every play in aired {
+  claim result.count(row => row.kind is :music) == @aired.size
+  claim every play in @aired {
     any row in result {
       row.kind is :music
         and row.span == play.span
@@ -141,7 +174,7 @@ fn Report.rows(self, aired: [Play]) -> List<Row> {
   claim result.count(row => row.kind is :silence) == silences.size
   claim every silence in silences { lists_silence(result, silence.span) }
 
-  var rows = aired.map(play => @play_row(play))
+  var rows = @aired.map(play => @play_row(play))
   rows += talk.find(@broadcast.timeline).map(spoken => @talk_row(spoken))
   for at, stretch in @broadcast.timeline.stretches {
     // The proof is slow and unsteady without this.
@@ -243,10 +276,10 @@ fn Report.playlist(self, take rows: List<Row>) -> Text {
   unicode.format_table(cells, [:left, :left, :right])
 }
 
-fn Report.totals(self, aired: [Play]) -> Text {
+fn Report.totals(self) -> Text {
   total = airtime.total(@broadcast.timeline)
   rows: List<(Text, Duration)> = [
-    ("Music ({aired.size.with_noun("play", "plays")})", total.music),
+    ("Music ({@aired.size.with_noun("play", "plays")})", total.music),
     ("  with tracks overlapping", total.overlap),
     ("  with talk over it", total.talk_over),
     ("Talk without music", total.talk),
@@ -287,36 +320,28 @@ fn Report.warnings(self, rows: [Row]) -> Text {
   unicode.format_table(warnings.map(warning => [warning]), [])
 }
 
-// `log_files` is indexed by an Origin's `log`.
-pub fn write(
-  station: Wiring,
-  broadcast: Broadcast,
-  aired: [Play],
-  longest_segue: Duration,
-  offset: time.Offset,
-  log_files: [LogFile],
-) -> Text {
-  claim any Report.rows(report, listed) returned _ {
-    report.broadcast == broadcast and listed == aired
+pub fn write(report: Report, longest_segue: Duration) -> Text {
+  claim any Report.rows(listed) returned _ {
+    listed.broadcast == report.broadcast and listed.aired == report.aired
   }
 
   // The playlist has those rows, with just the segues folded away.
   claim before Report.playlist(_, printed) {
     last Report.rows returned unfolded
       and last segues.find returned found
-      and segues.are_segues_of(broadcast.timeline, aired, longest_segue, found)
+      and segues.are_segues_of(report.broadcast.timeline, report.aired, longest_segue, found)
       and is_folded(unfolded, found, printed)
   }
 
   // Whatever the limit, it still has every play, and every silence that's longer than the limit.
   claim before Report.playlist(_, printed) {
-    printed.count(row => row.kind is :music) == aired.size
-      and (every play in aired {
+    printed.count(row => row.kind is :music) == report.aired.size
+      and (every play in report.aired {
         any row in printed {
           row.kind is :music and row.span == play.span and row.length == play.audible
         }
       })
-      and every silence in silent_stretches(broadcast.timeline.stretches) {
+      and every silence in silent_stretches(report.broadcast.timeline.stretches) {
         if silence.span.length() > longest_segue { lists_silence(printed, silence.span) }
       }
   }
@@ -326,17 +351,16 @@ pub fn write(
     last Report.rows returned unfolded and checked == unfolded
   }
 
-  report = Report { station, broadcast, log_files, notation: Notation(broadcast.timeline, offset) }
-  rows = report.rows(aired)
+  rows = report.rows()
   warnings = report.warnings(rows)  // A long silence gets its warning even if it's in a segue.
-  found = segues.find(broadcast.timeline, aired, longest_segue)
+  found = segues.find(report.broadcast.timeline, report.aired, longest_segue)
   spec unfolded_rows = rows
   folded = report.fold_segues(rows, found)
   proof folding_keeps_other_rows(unfolded_rows, found, folded)
   sections: List<Text> = [
     report.heading(),
     report.playlist(folded),
-    report.totals(aired),
+    report.totals(),
     report.still_on_air(),
     warnings,
   ]
@@ -344,13 +368,6 @@ pub fn write(
 }
 
 // The lines that end the playlist, with no blank ones: what's still on air, and the warnings.
-pub fn closing_lines(
-  station: Wiring,
-  broadcast: Broadcast,
-  aired: [Play],
-  offset: time.Offset,
-  log_files: [LogFile],
-) -> Text {
-  report = Report { station, broadcast, log_files, notation: Notation(broadcast.timeline, offset) }
-  report.still_on_air() + report.warnings(report.rows(aired))
+pub fn closing_lines(report: Report) -> Text {
+  report.still_on_air() + report.warnings(report.rows())
 }

@@ -1,19 +1,15 @@
 import random
 import ./evenings { Tick }
-import ./helpers { broadcast_of, test_station }
-import ./logs
+import ./helpers { events_of, test_station }
 import ./model { Evening }
 
 // Returns each silence's length and reasons.
 fn silences_in(events: [Str]) -> List<Text> {
-  broadcast = broadcast_of(events)
   log = LogFile { name: "log", has_events: true }
-  write(test_station(), broadcast, plays.find(broadcast.timeline, 5s), 0s, 0, [log])
-    .lines()
-    .filter_map(line => {
-      (times, reasons) = line.cut_text("  silence  ")
-      "{try times.words().last()} {(try reasons).trim()}"
-    })
+  write(Report(test_station(), events_of(events), [log], 5s), 0s).lines().filter_map(line => {
+    (times, reasons) = line.cut_text("  silence  ")
+    "{try times.words().last()} {(try reasons).trim()}"
+  })
 }
 
 test "a silence gets another line when its cause changes" {
@@ -76,15 +72,12 @@ fn expect_report_of_model(drawn: Evening, dip: Int, longest_segue: Int = 0) {
   parsed =
     List.filled_by(by_part.size, log => logs.parse(station, evenings.log_file(by_part[log]), log))
 
-  broadcast = replay.run(station, logs.merge(parsed))
-  aired = plays.find(broadcast.timeline, dip * 1us)
   log_files = List.filled_by(by_part.size, log => LogFile {
     name: "log{log}",
     has_events: not by_part[log].is_empty(),
   })
 
-  printed =
-    write(station, broadcast, aired, longest_segue * 1us, evening.entries[0].offset, log_files)
+  printed = write(Report(station, logs.merge(parsed), log_files, dip * 1us), longest_segue * 1us)
   expect evenings.single_spaced(printed) == evening.report(dip, longest_segue)
 }
 
