@@ -8,10 +8,12 @@ import ./lines { Mistake }
 import ./logs { Event }
 import ./music_return { Form }
 import ./off_air { OffAir }
+import ./playlist
 import ./plays { DipLimit }
 import ./replay
 import ./report { LogFile, Report }
 import ./selection { Exclusions, Period }
+import ./warnings
 import ./wiring { PartId, Wiring }
 
 // Replays a station's logs through its wiring, and prints what went out on air.
@@ -85,7 +87,7 @@ fn prepare_output(options: Options) -> Output {
   }
 
   // The plays that are reported are just those that the merged logs put on air.
-  claim before report.write(written, limit) {
+  claim before playlist.write(written, limit) {
     is_true_to_the_logs(written, options.longest_dip) and limit == (options.longest_segue else 0s)
   }
 
@@ -133,7 +135,7 @@ fn prepare_output(options: Options) -> Output {
   }
 
   claim if succeeds and options.form is none {
-    last report.write returned text and result.text == text
+    last playlist.write returned text and result.text == text
   }
 
   station = wiring.parse(read(options.wiring_file)) catch Mistake(mistake) {
@@ -173,7 +175,8 @@ fn prepare_output(options: Options) -> Output {
     off_air.find(station, events, period, not_music)
   }
 
-  form = options.form else return Output { text: report.write(made, options.longest_segue else 0s) }
+  form = options.form
+    else return Output { text: playlist.write(made, options.longest_segue else 0s) }
 
   exclusions = Exclusions { not_music, shortest: options.shortest else 0s }
   selected = selection.select(made.broadcast.tracks, made.aired, period, exclusions)
@@ -187,7 +190,7 @@ fn prepare_output(options: Options) -> Output {
     notices: music_return.left_out_notices(selected)
       + music_return.period_notices(period, made.broadcast.timeline, return_offset)
       + music_return.off_air_notices(station, kept_off)
-      + report.closing_lines(made),
+      + warnings.closing_lines(made),
   }
 }
 

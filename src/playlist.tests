@@ -1,7 +1,10 @@
 import random
 import ./evenings { Tick }
 import ./helpers { events_of, test_station }
+import ./logs
 import ./model { Evening }
+import ./report { LogFile }
+import ./wiring
 
 // Returns each silence's length and reasons.
 fn silences_in(events: [Str]) -> List<Text> {
