@@ -1,17 +1,15 @@
 // aired [OPTION]... WIRING LOG...
 //
-// Prints what a radio station's listeners heard. This is the only module that uses ports.
+// Prints what a radio station's listeners heard. Only this module and input.stet use ports.
 import cli
 import io
-import system
-import ./lines { Mistake }
-import ./logs { Event }
+import ./input { Failure }
+import ./logs
 import ./music_return { Form }
 import ./off_air { OffAir }
 import ./playlist
 import ./plays { DipLimit }
-import ./replay
-import ./report { LogFile, Report }
+import ./report { Report }
 import ./selection { Exclusions, Period }
 import ./warnings
 import ./wiring { PartId, Wiring }
@@ -50,51 +48,31 @@ Options is cli.Cli {
 type LogFiles = List<cli.File> where it.size > 0
 type Length = Duration where it >= 0s, "can't be negative"
 
-type Failure = bad_input(LogLine) | unreadable(LogLine) | wrong_option(LogLine)
-
 // `text` is for standard output, and `notices` for standard error.
 type Output { text: Text, notices: Text = "" }
-
-fn read(file: cli.File) -> List<u8> {
-  var reader = io.reader(file.path()) catch e { fail Failure.unreadable("{file}: {e.reason}") }
-  reader.read_all() catch e { fail Failure.unreadable("{file}: {e.reason}") }
-}
-
-fn mistake_in(file: cli.File, mistake: Mistake) -> Failure {
-  :bad_input("{file}: line {mistake.line}: {system.unquoted_line(mistake.message)}")
-}
 
 fn not_music_player(station: Wiring, name: Str) -> PartId {
   if station.find(name) is some(part) and station.parts[part].kind is :player { return part }
   fail Failure.wrong_option("--not-music: the wiring has no player called {name}")
 }
 
-// The report is of the wiring that was read, and has just what the merged logs put on air.
-spec fn is_true_to_the_logs(report: Report, longest_dip: Duration) -> Bool {
+// The report is of the wiring that was read, and has just what all the given logs put on air.
+spec fn is_true_to_the_logs(report: Report, options: Options) -> Bool {
   (last wiring.parse returned station and station == report.station)
-    and last logs.merge returned events
-    and report.is_true_to(events, longest_dip)
+    and last input.read_logs(_, files) returned given
+    and identical(files, options.log_files[..])
+    and report.is_true_to(given.events, options.longest_dip)
 }
 
 fn prepare_output(options: Options) -> Output {
-  // Every log is merged, just as it was parsed.
-  claim before logs.merge(parsed) {
-    parsed.size == options.log_files.size
-      and logs.are_numbered(parsed)
-      and every log, events in parsed {
-        any logs.parse(_, _, given) returned read { given == log and read == events }
-      }
-  }
-
-  // The plays that are reported are just those that the merged logs put on air.
   claim before playlist.write(written, limit) {
-    is_true_to_the_logs(written, options.longest_dip) and limit == (options.longest_segue else 0s)
+    is_true_to_the_logs(written, options) and limit == (options.longest_segue else 0s)
   }
 
   // A return is chosen from those same plays, by the period and the length that were given.
   claim before selection.select(tracks, aired, period, exclusions) {
     last Report.new returned made
-      and is_true_to_the_logs(made, options.longest_dip)
+      and is_true_to_the_logs(made, options)
       and tracks == made.broadcast.tracks
       and aired == made.aired
       and period == Period { start: options.from?.at, end: options.to?.at }
@@ -138,41 +116,17 @@ fn prepare_output(options: Options) -> Output {
     last playlist.write returned text and result.text == text
   }
 
-  station = wiring.parse(read(options.wiring_file)) catch Mistake(mistake) {
-    fail mistake_in(options.wiring_file, mistake)
-  }
-
+  station = input.read_wiring(options.wiring_file)
   not_music = options.not_music.map(name => not_music_player(station, name))
-
-  var parsed = List<List<Event>>()
-  for log, file in options.log_files {
-    parsed.push(logs.parse(station, read(file), log) catch Mistake(mistake) {
-      fail mistake_in(file, mistake)
-    })
-  }
-
-  log_files = List.filled_by(parsed.size, log => LogFile {
-    name: options.log_files[log].text(),
-    has_events: not parsed[log].is_empty(),
-  })
-
-  events = logs.merge(parsed)
-  made = Report(station, events, log_files, options.longest_dip) catch e {
-    fail match e {
-      replay.NoEvents(_) => Failure.bad_input("the logs have no events")
-      replay.NothingToResume(resume) => mistake_in(options.log_files[resume.origin.log], Mistake {
-        line: resume.origin.line,
-        message: "this player has no track to resume",
-      })
-    }
-  }
+  given = input.read_logs(station, options.log_files)
+  made = given.report(station, options.longest_dip)
 
   // This comes first so that the events, which take much memory, can be freed before any writing.
   period = Period { start: options.from?.at, end: options.to?.at }
   kept_off = if options.form is none {
     List<OffAir>()
   } else {
-    off_air.find(station, events, period, not_music)
+    off_air.find(station, given.events, period, not_music)
   }
 
   form = options.form
