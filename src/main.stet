@@ -5,13 +5,12 @@ import cli
 import io
 import ./input { Failure }
 import ./logs
-import ./music_return { Form }
+import ./music_return { Form, Request }
 import ./off_air { OffAir }
 import ./playlist
 import ./plays { DipLimit }
 import ./report { Report }
 import ./selection { Exclusions, Period }
-import ./warnings
 import ./wiring { PartId, Wiring }
 
 // Replays a station's logs through its wiring, and prints what went out on air.
@@ -64,88 +63,71 @@ spec fn is_true_to_the_logs(report: Report, options: Options) -> Bool {
     and report.is_true_to(given.events, options.longest_dip)
 }
 
-fn prepare_output(options: Options) -> Output {
-  claim before playlist.write(written, limit) {
-    is_true_to_the_logs(written, options) and limit == (options.longest_segue else 0s)
+fn prepare_playlist(options: Options) -> Output {
+  claim before playlist.write(report, limit) {
+    is_true_to_the_logs(report, options) and limit == (options.longest_segue else 0s)
   }
 
-  // A return is chosen from those same plays, by the period and the length that were given.
-  claim before selection.select(tracks, aired, period, exclusions) {
-    last Report.new returned made
-      and is_true_to_the_logs(made, options)
-      and tracks == made.broadcast.tracks
-      and aired == made.aired
-      and period == Period { start: options.from?.at, end: options.to?.at }
-      and exclusions.shortest == (options.shortest else 0s)
+  claim if succeeds { last playlist.write returned text and result.text == text }
+
+  station = input.read_wiring(options.wiring_file)
+  given = input.read_logs(station, options.log_files)
+  report = given.report(station, options.longest_dip)
+  Output { text: playlist.write(report, options.longest_segue else 0s) }
+}
+
+fn prepare_return(options: Options, form: Form) -> Output {
+  // A return has the same plays as a playlist, and the form, period and length that were given.
+  claim before music_return.write(report, request, _) {
+    is_true_to_the_logs(report, options)
+      and request.form == form
+      and request.period == Period { start: options.from?.at, end: options.to?.at }
+      and request.exclusions.shortest == (options.shortest else 0s)
   }
 
-  // Either form, and the count of what's left out, is written from that one choice.
-  claim before music_return.plays_csv(_, _, returned, _) {
-    last selection.select returned selected and returned == selected.returned
+  // Its notices are of just the players that those logs kept off air in that period.
+  claim before music_return.write(report, request, noticed) {
+    last input.read_logs returned given and every off: OffAir {
+      noticed.has(off) == off_air.is_off_air_in(
+        report.station, given.events, request.period, request.exclusions.not_music,
+        given.events.size, off,
+      )
+    }
   }
 
-  claim before music_return.songs_csv(_, returned) {
-    last selection.select returned selected and returned == selected.returned
-  }
-
-  claim before music_return.left_out_notices(counted) {
-    last selection.select returned selected and counted == selected
-  }
-
-  // A return's notices are written from just the players that those logs kept off air in that
-  // period.
-  claim before music_return.off_air_notices(station, noticed) {
-    (last wiring.parse returned wired and wired == station)
-      and last logs.merge returned events
-      and last selection.select(_, _, period, exclusions) returned _
-      and every off: OffAir {
-        noticed.has(off)
-          == off_air.is_off_air_in(station, events, period, exclusions.not_music, events.size, off)
-      }
-  }
-
-  claim if succeeds and options.form == :plays {
-    last music_return.plays_csv returned text and result.text == text
-  }
-
-  claim if succeeds and options.form == :songs {
-    last music_return.songs_csv returned text and result.text == text
-  }
-
-  claim if succeeds and options.form is none {
-    last playlist.write returned text and result.text == text
+  claim if succeeds {
+    last music_return.write returned written and result.text == written.csv
   }
 
   station = input.read_wiring(options.wiring_file)
   not_music = options.not_music.map(name => not_music_player(station, name))
   given = input.read_logs(station, options.log_files)
-  made = given.report(station, options.longest_dip)
+  report = given.report(station, options.longest_dip)
 
-  // This comes first so that the events, which take much memory, can be freed before any writing.
+  // This is the last use of the events, which take much memory, so they're freed before any
+  // writing.
   period = Period { start: options.from?.at, end: options.to?.at }
-  kept_off = if options.form is none {
-    List<OffAir>()
-  } else {
-    off_air.find(station, given.events, period, not_music)
-  }
-
-  form = options.form
-    else return Output { text: playlist.write(made, options.longest_segue else 0s) }
+  kept_off = off_air.find(station, given.events, period, not_music)
 
   exclusions = Exclusions { not_music, shortest: options.shortest else 0s }
-  selected = selection.select(made.broadcast.tracks, made.aired, period, exclusions)
-  return_offset = options.from?.offset else made.offset
-  Output {
-    text: match form {
-      :plays =>
-        music_return.plays_csv(station, made.broadcast.tracks, selected.returned, return_offset)
-      :songs => music_return.songs_csv(made.broadcast.tracks, selected.returned)
-    },
-    notices: music_return.left_out_notices(selected)
-      + music_return.period_notices(period, made.broadcast.timeline, return_offset)
-      + music_return.off_air_notices(station, kept_off)
-      + warnings.closing_lines(made),
+  request = Request { form, period, exclusions, offset: options.from?.offset else report.offset }
+  written = music_return.write(report, request, kept_off)
+  Output { text: written.csv, notices: written.notices }
+}
+
+fn prepare_output(options: Options) -> Output {
+  claim if succeeds and options.form is none {
+    last prepare_playlist(given) returned output and identical(given, options) and result == output
   }
+
+  claim if succeeds and options.form is some(form) {
+    last prepare_return(given, chosen) returned output
+      and identical(given, options)
+      and chosen == form
+      and result == output
+  }
+
+  if options.form is some(form) { prepare_return(options, form) } else { prepare_playlist(options) }
 }
 
 fn main() -> u8 {

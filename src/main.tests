@@ -3,7 +3,7 @@ import csv
 import random
 import server/scenarios { CommandResult, run_command, write_file }
 import ./evenings { Tick }
-import ./model { Evening, Request }
+import ./model { Evening }
 
 const station_file = """
   player cd -> cd-fader
@@ -969,7 +969,7 @@ test "back-to-back returns add up to the playlist" (seed: Int, tick: Tick) with 
 
     var plays = 0, micros = 0
     for at in 0..=borders.size {
-      period = Request { ..request, from: borders.get(at - 1), to: borders.get(at) }
+      period = model.Request { ..request, from: borders.get(at - 1), to: borders.get(at) }
       options = evenings.return_options(period)
       found = accounted_for(run_command("station log0 --return plays {options}"), "plays")
       expect accounted_for(run_command("station log0 --return songs {options}"), "songs") == found

@@ -3,12 +3,19 @@ import time
 import ./off_air { OffAir }
 import ./plays { Play, Total }
 import ./replay { Track }
-import ./selection { Period, Selection }
+import ./report { Report }
+import ./selection { Exclusions, Period, Selection }
 import ./songs { Song }
 import ./timeline { Timeline }
+import ./warnings
 import ./wiring { Wiring }
 
 pub type Form = plays | songs
+
+// Which return to write. Its times get this offset.
+pub data Request { form: Form, period: Period, exclusions: Exclusions, offset: time.Offset }
+
+pub data Return { csv: Text, notices: Text }
 
 // lib/csv isn't used, since it also quotes a field that begins with a byte-order mark. No field can
 // have a line break.
@@ -28,7 +35,7 @@ fn seconds_text(micros: i128) -> Text {
   "{micros / 1_000_000}.{Int(micros % 1_000_000).zero_pad(6)}".without_trailing_zeros()
 }
 
-pub fn plays_csv(station: Wiring, tracks: [Track], returned: [Play], offset: time.Offset) -> Text {
+fn plays_csv(station: Wiring, tracks: [Track], returned: [Play], offset: time.Offset) -> Text {
   var csv = "start,artist,title,seconds,player\n"
   for play in returned {
     track = tracks[play.track]
@@ -45,7 +52,7 @@ pub fn plays_csv(station: Wiring, tracks: [Track], returned: [Play], offset: tim
   csv
 }
 
-pub fn songs_csv(tracks: [Track], returned: [Play]) -> Text {
+fn songs_csv(tracks: [Track], returned: [Play]) -> Text {
   var csv = "artist,title,plays,seconds\n"
   for line in songs.add_up(tracks, returned) {
     csv.add(csv_line([
@@ -65,13 +72,13 @@ fn left_out_notice(reason: Str, left_out: [Play]) -> Text {
   "Plays left out as {reason}: {total.plays} ({seconds_text(total.micros)} s)\n"
 }
 
-pub fn left_out_notices(selected: Selection) -> Text {
+fn left_out_notices(selected: Selection) -> Text {
   left_out_notice("not music", selected.not_music)
     + left_out_notice("too short", selected.too_short)
 }
 
 // Says where the logs don't cover the period.
-pub fn period_notices(period: Period, timeline: Timeline, offset: time.Offset) -> Text {
+fn period_notices(period: Period, timeline: Timeline, offset: time.Offset) -> Text {
   var notices = ""
   if period.start is some(start) and timeline.start > start {
     notices.add("Check the period: the logs begin at {time_text(timeline.start, offset)}\n")
@@ -95,6 +102,51 @@ fn off_air_notice(station: Wiring, off: OffAir) -> Text {
   }
 }
 
-pub fn off_air_notices(station: Wiring, found: [OffAir]) -> Text {
+fn off_air_notices(station: Wiring, found: [OffAir]) -> Text {
   found.map(off => off_air_notice(station, off)).join("")
+}
+
+// `kept_off` has the players that were kept off air in the period.
+pub fn write(report: Report, request: Request, kept_off: [OffAir]) -> Return {
+  claim before selection.select(tracks, aired, period, exclusions) {
+    tracks == report.broadcast.tracks
+      and aired == report.aired
+      and period == request.period
+      and exclusions == request.exclusions
+  }
+
+  // Either form, and the count of what's left out, is written from that one choice.
+  claim before plays_csv(_, _, returned, _) {
+    last selection.select returned selected and returned == selected.returned
+  }
+
+  claim before songs_csv(_, returned) {
+    last selection.select returned selected and returned == selected.returned
+  }
+
+  claim before left_out_notices(counted) {
+    last selection.select returned selected and counted == selected
+  }
+
+  claim before off_air_notices(station, noticed) {
+    station == report.station and noticed == kept_off
+  }
+
+  claim match request.form {
+    :plays => last plays_csv returned text and result.csv == text
+    :songs => last songs_csv returned text and result.csv == text
+  }
+
+  tracks = report.broadcast.tracks
+  selected = selection.select(tracks, report.aired, request.period, request.exclusions)
+  Return {
+    csv: match request.form {
+      :plays => plays_csv(report.station, tracks, selected.returned, request.offset)
+      :songs => songs_csv(tracks, selected.returned)
+    },
+    notices: left_out_notices(selected)
+      + period_notices(request.period, report.broadcast.timeline, request.offset)
+      + off_air_notices(report.station, kept_off)
+      + warnings.closing_lines(report),
+  }
 }
