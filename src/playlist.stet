@@ -15,6 +15,7 @@ fn heading(report: Report) -> Text {
 
 fn row_table(report: Report, take rows: List<Row>) -> Text {
   var cells: List<List<Text>> = [["START", "END", "LENGTH", "WHAT", "DETAILS"]]
+  cells.reserve(rows.size)
   for row in take rows {
     cells.push([
       report.notation.date_and_time(row.span.start),
