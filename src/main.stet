@@ -6,7 +6,7 @@ import io
 import ./input { Failure }
 import ./logs
 import ./music_return { Form, Request }
-import ./off_air { OffAir }
+import ./off_air
 import ./playlist
 import ./plays { DipLimit }
 import ./report { Report }
@@ -87,12 +87,9 @@ fn prepare_return(options: Options, form: Form) -> Output {
 
   // Its notices are of just the players that those logs kept off air in that period.
   claim before music_return.write(report, request, noticed) {
-    last input.read_logs returned given and every off: OffAir {
-      noticed.has(off) == off_air.is_off_air_in(
-        report.station, given.events, request.period, request.exclusions.not_music,
-        given.events.size, off,
-      )
-    }
+    (period, not_music) = (request.period, request.exclusions.not_music)
+    last input.read_logs returned given
+      and off_air.are_all_off_air(report.station, given.events, period, not_music, noticed)
   }
 
   claim if succeeds {
@@ -104,8 +101,7 @@ fn prepare_return(options: Options, form: Form) -> Output {
   given = input.read_logs(station, options.log_files)
   report = given.report(station, options.longest_dip)
 
-  // This is the last use of the events, which take much memory, so they're freed before any
-  // writing.
+  // The events take much memory. This is their last use, so they're freed before any writing.
   period = Period { start: options.from?.at, end: options.to?.at }
   kept_off = off_air.find(station, given.events, period, not_music)
 

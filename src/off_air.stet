@@ -33,7 +33,7 @@ spec fn is_off_air(station: Wiring, states: [State], not_music: [PartId], off: O
 }
 
 // It was so at some moment of the period that the first `until` events cover.
-pub spec fn is_off_air_in(
+spec fn is_off_air_in(
   station: Wiring,
   events: [Event],
   period: Period,
@@ -46,6 +46,19 @@ pub spec fn is_off_air_in(
       period.has_moment(moment)
         and is_off_air(station, states_at(station, events, moment), not_music, off)
     }
+}
+
+// The list has each player that these logs kept off air in the period, and why, and no more.
+pub spec fn are_all_off_air(
+  station: Wiring,
+  events: [Event],
+  period: Period,
+  not_music: [PartId],
+  listed: [OffAir],
+) -> Bool {
+  every off: OffAir {
+    listed.has(off) == is_off_air_in(station, events, period, not_music, events.size, off)
+  }
 }
 
 fn unlogged_blockers(
@@ -121,9 +134,7 @@ fn find_in_states(station: Wiring, states: [State], not_music: [PartId]) -> List
 // The timeline only has causes for its silences, so this goes through the events again.
 pub fn find(station: Wiring, events: [Event], period: Period, not_music: [PartId]) -> List<OffAir> {
   proved require is_in_time_order(events)
-  claim every off: OffAir {
-    result.has(off) == is_off_air_in(station, events, period, not_music, events.size, off)
-  }
+  claim are_all_off_air(station, events, period, not_music, result)
 
   var head = Playhead(station, events), found = Set<OffAir>(), is_checked = false
   for at in 0..events.size {
