@@ -67,7 +67,7 @@ test "a closed fader isn't a silence while something else is on air" {
   expect silences_in(["0 guest on", "1 cd play A", "9 guest off"]).is_empty()
 }
 
-fn expect_report_of_model(drawn: Evening, dip: Int, longest_segue: Int = 0) {
+pub fn expect_report_of_model(drawn: Evening, dip: Int, longest_segue: Int = 0) {
   // Each part has a log of its own.
   by_part = drawn.parts.map(part => drawn.entries.filter(entry => entry.part == part))
   evening = Evening { ..drawn, entries: model.merged(by_part), logs: by_part.size }
@@ -88,18 +88,6 @@ test "the whole report matches a plain model" (seed: Int, tick: Tick) {
   var rng = random.new(seed)
   dip = evenings.random_dip(edit rng, tick)
   expect_report_of_model(evenings.random_evening(edit rng, tick, dip), dip)
-}
-
-test "however players' events tie, just the false starts get warnings" (seed: Int, tick: Tick) {
-  var rng = random.new(seed)
-  expect_report_of_model(evenings.crowded_evening(edit rng, tick), 0)
-}
-
-test "wherever logs have holes, just the rows over an hour get warnings" (seed: Int, tick: Tick) {
-  var rng = random.new(seed)
-  dip = evenings.random_dip(edit rng, tick)
-  evening = evenings.random_evening(edit rng, tick, dip)
-  expect_report_of_model(evenings.with_holes(edit rng, evening, tick), dip)
 }
 
 test "on any station, segues match the plain model" (seed: Int, tick: Tick) {
