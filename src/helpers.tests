@@ -1,5 +1,6 @@
-// A small station, and a short way to write its logs.
+// Stations that several tests use, a short way to write logs, and ways to read what was printed.
 import ./logs { Event }
+import ./model
 import ./replay { Broadcast }
 import ./wiring { Wiring }
 
@@ -37,3 +38,25 @@ pub fn events_of(events: [Str]) -> List<Event> {
 }
 
 pub fn broadcast_of(events: [Str]) -> Broadcast { replay.run(test_station(), events_of(events)) }
+
+// A player on two faders, which each feed a main and a backup switch, but in the opposite order.
+pub const main_and_backup = """
+  player auto -> fa, fb
+  player c -> main, backup
+  fader fa -> main, backup
+  fader fb -> backup, main
+  switch main -> stream
+  switch backup -> stream
+  """
+
+pub fn number_in(digits: Str) -> Int { digits.to_int() else panic("expected a number") }
+
+// Reads seconds, such as 3.5, or a playlist's LENGTH, such as 1:03.500.
+pub fn micros_in(length: Str) -> Int {
+  (whole, fraction) = length.cut('.')
+  var seconds = 0
+  for digits in whole.split(':') { seconds = seconds * 60 + number_in(digits) }
+  seconds * model.second + number_in((fraction else "").pad_end(6, '0'))
+}
+
+pub fn is_silence_row(line: Str) -> Bool { line.words().get(4) == "silence" }

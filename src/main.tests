@@ -3,6 +3,7 @@ import csv
 import random
 import server/scenarios { CommandResult, run_command, write_file }
 import ./evenings { Tick }
+import ./helpers { is_silence_row, micros_in, number_in }
 import ./model { Evening }
 
 // Runs `aired station.txt LOG... OPTIONS` on a simulated machine that has just those files. Each
@@ -686,16 +687,6 @@ fn accounted_for(outcome: CommandResult, form: Str) -> (Int, Int) {
   (plays, micros)
 }
 
-fn number_in(digits: Str) -> Int { digits.to_int() else panic("expected a number") }
-
-// Reads seconds, such as 3.5, or a playlist's LENGTH, such as 1:03.500.
-fn micros_in(length: Str) -> Int {
-  (whole, fraction) = length.cut('.')
-  var seconds = 0
-  for digits in whole.split(':') { seconds = seconds * 60 + number_in(digits) }
-  seconds * model.second + number_in((fraction else "").pad_end(6, '0'))
-}
-
 test "back-to-back returns add up to the playlist" (seed: Int, tick: Tick) with scenarios {
   var rng = random.new(seed)
   var drawn = evenings.random_evening(edit rng, tick, 5 * model.second)
@@ -729,322 +720,10 @@ test "back-to-back returns add up to the playlist" (seed: Int, tick: Tick) with 
   })
 }
 
-const segue_station = """
-  player auto -> stream
-  player cd -> cd-fader
-  mic host -> stream
-  fader cd-fader -> stream
-  """
-
-const segue_log = """
-  2027-01-07T20:00:00Z cd-fader level 80
-  2027-01-07T20:00:00Z auto play A - One
-  2027-01-07T20:03:00Z auto stop
-  2027-01-07T20:03:01Z cd play B - Two
-  2027-01-07T20:04:00Z cd pause
-  2027-01-07T20:04:02Z cd resume
-  2027-01-07T20:06:00Z cd stop
-  2027-01-07T20:06:02Z auto play C - Three
-  2027-01-07T20:09:00Z auto stop
-  2027-01-07T20:09:03Z auto play D - Four
-  2027-01-07T20:12:00Z auto stop
-  """
-
-fn expect_playlist(log: Str, options: Str, stdout: Str) {
-  write_file("station.txt", segue_station)
-  write_file("a.log", log)
-  expect run_command("station.txt a.log {options}") == CommandResult { stdout }
-}
-
-test "a segue is noted on the play before it, and a dip or a longer gap keeps its row"
-    with scenarios {
-  with_tool(() => {
-    expect_playlist(
-      segue_log,
-      "--segue 2s",
-      """
-        As aired from 2027-01-07 20:00:00 to 2027-01-07 20:12:00 (UTC+00:00)
-
-        START                END       LENGTH  WHAT     DETAILS
-        2027-01-07 20:00:00  20:03:00    3:00  music    A - One [auto], then a gap of 0:01
-        2027-01-07 20:03:01  20:06:00    2:57  music    B - Two [cd], not counting 0:02 of dips, then a gap of 0:02
-        2027-01-07 20:04:00  20:04:02    0:02  silence  no track playing
-        2027-01-07 20:06:02  20:09:00    2:58  music    C - Three [auto]
-        2027-01-07 20:09:00  20:09:03    0:03  silence  no track playing
-        2027-01-07 20:09:03  20:12:00    2:57  music    D - Four [auto]
-
-        Music (4 plays)            11:52
-          with tracks overlapping   0:00
-          with talk over it         0:00
-        Talk without music          0:00
-        Total airtime              11:52
-        Silence                     0:08
-
-        """,
-    )
-  })
-}
-
-test "a segue's length has the playlist's decimals, and the columns fit the rows that are left"
-    with scenarios {
-  with_tool(() => {
-    expect_playlist(
-      """
-        2027-01-07T20:00:00Z auto play A - One
-        2027-01-07T20:04:37.115Z auto stop
-        2027-01-07T20:04:37.585Z auto play A - One
-        2027-01-07T20:08:00Z auto stop
-        2027-01-07T20:08:00.500Z auto play B - Two
-        2027-01-07T20:11:00Z auto play C - Three
-        2027-01-07T20:14:00Z auto stop
-        2027-01-07T20:14:00.250Z auto play D - Four
-        2027-01-07T20:15:00Z host off
-        """,
-      "--segue 500ms",
-      """
-        As aired from 2027-01-07 20:00:00.000 to 2027-01-07 20:15:00.000 (UTC+00:00)
-
-        START                    END             LENGTH  WHAT   DETAILS
-        2027-01-07 20:00:00.000  20:04:37.115  4:37.115  music  A - One [auto], then a gap of 0:00.470
-        2027-01-07 20:04:37.585  20:08:00.000  3:22.415  music  A - One [auto], then a gap of 0:00.500
-        2027-01-07 20:08:00.500  20:11:00.000  2:59.500  music  B - Two [auto]
-        2027-01-07 20:11:00.000  20:14:00.000  3:00.000  music  C - Three [auto], then a gap of 0:00.250
-        2027-01-07 20:14:00.250  20:15:00.000  0:59.750  music  D - Four [auto]
-
-        Music (5 plays)            14:58.780
-          with tracks overlapping   0:00.000
-          with talk over it         0:00.000
-        Talk without music          0:00.000
-        Total airtime              14:58.780
-        Silence                     0:01.220
-
-        Still on air when the logs end: D - Four [auto]
-
-        """,
-    )
-  })
-}
-
-test "a gap that has only talk before or after it keeps its row" with scenarios {
-  with_tool(() => {
-    expect_playlist(
-      """
-        2027-01-07T20:00:00Z auto play A - One
-        2027-01-07T20:02:50Z host on
-        2027-01-07T20:03:00Z host off
-        2027-01-07T20:03:00Z auto stop
-        2027-01-07T20:03:01Z auto play B - Two
-        2027-01-07T20:06:00Z auto stop
-        2027-01-07T20:06:01Z host on
-        2027-01-07T20:06:30Z host off
-        2027-01-07T20:06:31Z auto play C - Three
-        2027-01-07T20:09:00Z auto stop
-        """,
-      "--segue 2s",
-      """
-        As aired from 2027-01-07 20:00:00 to 2027-01-07 20:09:00 (UTC+00:00)
-
-        START                END       LENGTH  WHAT       DETAILS
-        2027-01-07 20:00:00  20:03:00    3:00  music      A - One [auto], then a gap of 0:01
-        2027-01-07 20:02:50  20:03:00    0:10  talk-over  host over A - One [auto]
-        2027-01-07 20:03:01  20:06:00    2:59  music      B - Two [auto]
-        2027-01-07 20:06:00  20:06:01    0:01  silence    no track playing
-        2027-01-07 20:06:01  20:06:30    0:29  talk       host
-        2027-01-07 20:06:30  20:06:31    0:01  silence    no track playing
-        2027-01-07 20:06:31  20:09:00    2:29  music      C - Three [auto]
-
-        Music (3 plays)            8:28
-          with tracks overlapping  0:00
-          with talk over it        0:10
-        Talk without music         0:29
-        Total airtime              8:57
-        Silence                    0:03
-
-        """,
-    )
-  })
-}
-
-test "of the plays that end as a segue begins, the last one listed gets the note" with scenarios {
-  with_tool(() => {
-    expect_playlist(
-      """
-        2027-01-07T20:00:00Z cd-fader level 80
-        2027-01-07T20:00:01Z cd play A - Bed
-        2027-01-07T20:02:00Z auto play B - Station ID
-        2027-01-07T20:02:10Z auto stop
-        2027-01-07T20:02:10Z cd stop
-        2027-01-07T20:02:11Z cd play C - Three
-        2027-01-07T20:04:00Z auto play D - Sting
-        2027-01-07T20:04:05Z auto stop
-        2027-01-07T20:05:00Z cd stop
-        2027-01-07T20:05:02Z auto play E - Five
-        2027-01-07T20:08:00Z auto stop
-        2027-01-07T20:08:01Z cd-fader level 0
-        """,
-      "--segue 2s",
-      """
-        As aired from 2027-01-07 20:00:00 to 2027-01-07 20:08:01 (UTC+00:00)
-
-        START                END       LENGTH  WHAT     DETAILS
-        2027-01-07 20:00:00  20:00:01    0:01  silence  no track playing
-        2027-01-07 20:00:01  20:02:10    2:09  music    A - Bed [cd]
-        2027-01-07 20:02:00  20:02:10    0:10  music    B - Station ID [auto], then a gap of 0:01
-        2027-01-07 20:02:11  20:05:00    2:49  music    C - Three [cd], then a gap of 0:02
-        2027-01-07 20:04:00  20:04:05    0:05  music    D - Sting [auto]
-        2027-01-07 20:05:02  20:08:00    2:58  music    E - Five [auto]
-        2027-01-07 20:08:00  20:08:01    0:01  silence  no track playing
-
-        Music (5 plays)            7:56
-          with tracks overlapping  0:15
-          with talk over it        0:00
-        Talk without music         0:00
-        Total airtime              7:56
-        Silence                    0:05
-
-        """,
-    )
-  })
-}
-
-test "a segue joins no plays, and hides no false start" with scenarios {
-  with_tool(() => {
-    expect_playlist(
-      """
-        2027-01-07T20:00:00Z auto play A - One
-        2027-01-07T20:01:00Z auto pause
-        2027-01-07T20:01:02Z auto resume
-        2027-01-07T20:03:00Z auto stop
-        2027-01-07T20:03:01Z auto play B - Slip
-        2027-01-07T20:03:01Z auto stop
-        2027-01-07T20:03:02Z auto play C - Long Mix
-        2027-01-07T21:33:02Z auto stop
-        """,
-      "--segue 3s --dip 1s",
-      """
-        As aired from 2027-01-07 20:00:00 to 2027-01-07 21:33:02 (UTC+00:00)
-
-        START                END        LENGTH  WHAT   DETAILS
-        2027-01-07 20:00:00  20:01:00     1:00  music  A - One [auto], then a gap of 0:02
-        2027-01-07 20:01:02  20:03:00     1:58  music  A - One [auto], then a gap of 0:02
-        2027-01-07 20:03:02  21:33:02  1:30:00  music  C - Long Mix [auto]
-
-        Music (3 plays)            1:32:58
-          with tracks overlapping     0:00
-          with talk over it           0:00
-        Talk without music            0:00
-        Total airtime              1:32:58
-        Silence                       0:04
-
-        Check a.log, line 5: B - Slip [auto] was started and stopped at the same time
-        Check for missing events: 1:30:00 of music from 2027-01-07 20:03:02
-
-        """,
-    )
-  })
-}
-
-test "--segue 0s leaves every gap its row" with scenarios {
-  with_tool(() => {
-    expect_playlist(
-      segue_log,
-      "--segue 0s",
-      """
-        As aired from 2027-01-07 20:00:00 to 2027-01-07 20:12:00 (UTC+00:00)
-
-        START                END       LENGTH  WHAT     DETAILS
-        2027-01-07 20:00:00  20:03:00    3:00  music    A - One [auto]
-        2027-01-07 20:03:00  20:03:01    0:01  silence  no track playing
-        2027-01-07 20:03:01  20:06:00    2:57  music    B - Two [cd], not counting 0:02 of dips
-        2027-01-07 20:04:00  20:04:02    0:02  silence  no track playing
-        2027-01-07 20:06:00  20:06:02    0:02  silence  no track playing
-        2027-01-07 20:06:02  20:09:00    2:58  music    C - Three [auto]
-        2027-01-07 20:09:00  20:09:03    0:03  silence  no track playing
-        2027-01-07 20:09:03  20:12:00    2:57  music    D - Four [auto]
-
-        Music (4 plays)            11:52
-          with tracks overlapping   0:00
-          with talk over it         0:00
-        Talk without music          0:00
-        Total airtime              11:52
-        Silence                     0:08
-
-        """,
-    )
-  })
-}
-
-test "the rows that a segue hides still give their warnings and their decimals" with scenarios {
-  with_tool(() => {
-    expect_playlist(
-      """
-        2027-01-07T20:00:00Z auto play A - One
-        2027-01-07T20:03:00Z auto stop
-        2027-01-07T20:03:00.5Z cd play B - Two
-        2027-01-07T21:33:00Z cd-fader level 80
-        2027-01-07T21:36:00Z cd stop
-        """,
-      "--segue 2h",
-      """
-        As aired from 2027-01-07 20:00:00.000 to 2027-01-07 21:36:00.000 (UTC+00:00)
-
-        START                    END             LENGTH  WHAT   DETAILS
-        2027-01-07 20:00:00.000  20:03:00.000  3:00.000  music  A - One [auto], then a gap of 1:30:00.000 (fader cd-fader not logged yet, cutting off B - Two [cd])
-        2027-01-07 21:33:00.000  21:36:00.000  3:00.000  music  B - Two [cd]
-
-        Music (2 plays)               6:00.000
-          with tracks overlapping     0:00.000
-          with talk over it           0:00.000
-        Talk without music            0:00.000
-        Total airtime                 6:00.000
-        Silence                    1:30:00.000
-
-        Check for missing events: 1:29:59.500 of silence from 2027-01-07 20:03:00.500
-
-        """,
-    )
-  })
-}
-
 test "--help describes --segue" with scenarios {
   with_tool(() => {
     expect run_command("--help").stdout
       .contains("--segue LENGTH      the longest gap between plays")
-  })
-}
-
-fn is_silence_row(line: Str) -> Bool { line.words().get(4) == "silence" }
-
-// The time that a playlist's rows of silence and its notes of gaps add up to.
-fn silence_shown(lines: [Text]) -> Int {
-  lines.sum(line => if is_silence_row(line) {
-    micros_in(line.words().list()[3])
-  } else {
-    micros_in((line.cut_text(", then a gap of ").1 else "0").cut(' ').0)
-  })
-}
-
-fn without_silences(lines: [Text]) -> List<Text> {
-  lines.filter(line => not is_silence_row(line)).map(line => line.cut_text(", then a gap of ").0)
-}
-
-test "--segue only moves silence from rows to notes" (seed: Int, tick: Tick) with scenarios {
-  var rng = random.new(seed)
-  dip = evenings.random_dip(edit rng, tick)
-  longest_segue = if rng.below(2) == 0 { 5 * model.second } else { 30 * model.hour }
-  var drawn = evenings.gappy_evening(edit rng, tick, 5 * model.second)
-  drawn = evenings.with_holes(edit rng, drawn, tick)
-
-  with_tool(() => {
-    _ = write_evening(drawn)
-    plain = evenings.single_spaced(run_command("station log0 --dip {dip}us").stdout)
-    outcome = run_command("station log0 --dip {dip}us --segue {longest_segue}us")
-    expect (outcome.exit_code, outcome.stderr) == (0, "")
-
-    folded = evenings.single_spaced(outcome.stdout)
-    expect without_silences(folded) == without_silences(plain)
-    expect folded.filter(is_silence_row).all(row => plain.has(row))
-    expect silence_shown(folded) == silence_shown(plain)
   })
 }
 
@@ -1243,166 +922,6 @@ test "the wiring's order never changes where silences begin and end" (seed: Int,
 
   shuffled = evenings.with_shuffled_wiring(edit rng, drawn)
   with_tool(() => { expect silence_times(shuffled) == silence_times(drawn) })
-}
-
-test "a segue's note names the fader that was opened late" with scenarios {
-  with_tool(() => {
-    write_file("station.txt", "player a -> stream\nplayer b -> f\nfader f -> stream\n")
-    write_file(
-      "a.log",
-      """
-        2027-01-07T20:00:00Z f level 0
-        2027-01-07T20:00:00Z a play A - One
-        2027-01-07T20:03:00Z a stop
-        2027-01-07T20:03:00Z b play B - Two
-        2027-01-07T20:03:02Z f level 80
-        2027-01-07T20:06:00Z b stop
-        2027-01-07T20:06:01Z a play C - Three
-        2027-01-07T20:09:00Z a stop
-        """,
-    )
-    expect run_command("station.txt a.log --segue 2s") == CommandResult {
-      stdout: """
-        As aired from 2027-01-07 20:00:00 to 2027-01-07 20:09:00 (UTC+00:00)
-
-        START                END       LENGTH  WHAT   DETAILS
-        2027-01-07 20:00:00  20:03:00    3:00  music  A - One [a], then a gap of 0:02 (fader f closed, cutting off B - Two [b])
-        2027-01-07 20:03:02  20:06:00    2:58  music  B - Two [b], then a gap of 0:01
-        2027-01-07 20:06:01  20:09:00    2:59  music  C - Three [a]
-
-        Music (3 plays)            8:57
-          with tracks overlapping  0:00
-          with talk over it        0:00
-        Talk without music         0:00
-        Total airtime              8:57
-        Silence                    0:03
-
-        """,
-    }
-  })
-}
-
-test "a segue's note has the causes of all its rows, in order and once each" with scenarios {
-  with_tool(() => {
-    write_file(
-      "station.txt",
-      """
-        player auto -> stream
-        player carts -> carts-f
-        mic host -> host-f
-        fader carts-f -> stream
-        fader host-f -> stream
-        """,
-    )
-    write_file(
-      "a.log",
-      """
-        2027-01-07T20:00:00Z carts-f level 0
-        2027-01-07T20:00:00Z host-f level 0
-        2027-01-07T20:00:00Z host on
-        2027-01-07T20:00:00Z auto play A - One
-        2027-01-07T20:03:00Z auto stop
-        2027-01-07T20:03:01Z carts play ID
-        2027-01-07T20:03:02Z carts stop
-        2027-01-07T20:03:03Z auto play B - Two
-        2027-01-07T20:06:00Z auto stop
-        2027-01-07T20:06:01Z auto play C - Three
-        2027-01-07T20:09:00Z auto stop
-        """,
-    )
-    expect run_command("station.txt a.log --segue 3s") == CommandResult {
-      stdout: """
-        As aired from 2027-01-07 20:00:00 to 2027-01-07 20:09:00 (UTC+00:00)
-
-        START                END       LENGTH  WHAT   DETAILS
-        2027-01-07 20:00:00  20:03:00    3:00  music  A - One [auto], then a gap of 0:03 (fader host-f closed, cutting off mic host; fader carts-f closed, cutting off ID [carts])
-        2027-01-07 20:03:03  20:06:00    2:57  music  B - Two [auto], then a gap of 0:01 (fader host-f closed, cutting off mic host)
-        2027-01-07 20:06:01  20:09:00    2:59  music  C - Three [auto]
-
-        Music (3 plays)            8:56
-          with tracks overlapping  0:00
-          with talk over it        0:00
-        Talk without music         0:00
-        Total airtime              8:56
-        Silence                    0:04
-
-        """,
-    }
-  })
-}
-
-test "a cause is a repeat if its title is started again, or its controls come in another order"
-    with scenarios {
-  with_tool(() => {
-    write_file(
-      "station.txt",
-      """
-        player auto -> fa, fb
-        player c -> main, backup
-        fader fa -> main, backup
-        fader fb -> backup, main
-        switch main -> stream
-        switch backup -> stream
-        """,
-    )
-    write_file(
-      "a.log",
-      """
-        2027-01-07T20:00:00Z fa level 80
-        2027-01-07T20:00:00Z fb level 80
-        2027-01-07T20:00:00Z main select c
-        2027-01-07T20:00:00Z backup select c
-        2027-01-07T20:00:00Z c play A
-        2027-01-07T20:03:00Z c stop
-        2027-01-07T20:03:00Z auto play X; Y
-        2027-01-07T20:03:01Z auto pause
-        2027-01-07T20:03:01Z fa level 0
-        2027-01-07T20:03:02Z auto resume
-        2027-01-07T20:03:03Z auto play X; Y
-        2027-01-07T20:03:04Z auto play X; Z
-        2027-01-07T20:03:05Z c play B
-        2027-01-07T20:06:00Z c stop
-        """,
-    )
-    causes: List<Text> = [
-      "switch main set to c and switch backup set to c, cutting off X; Y [auto]",
-      "switch backup set to c and switch main set to c, cutting off X; Z [auto]",
-    ]
-    expect run_command("station.txt a.log --segue 5s").stdout
-      .contains("  A [c], then a gap of 0:05 ({causes.join("; ")})\n")
-  })
-}
-
-// The tracks, the mics and the controls that a row of silence names.
-fn names_in(row: Str) -> List<Text> {
-  details = row.cut_text(" silence ").1 else panic("it's a row of silence")
-  names = details.replace(", cutting off ", "; ").replace(" and ", "; ").split_text("; ").list()
-  names.filter(name => name != "no track playing").map(name => copy name)
-}
-
-test "--segue still names all that a silence names, where it happened" (seed: Int, tick: Tick)
-    with scenarios {
-  var rng = random.new(seed)
-  drawn = if rng.below(2) == 0 {
-    evenings.parallel_evening(edit rng, tick, model.second)
-  } else {
-    evenings.gappy_evening(edit rng, tick, model.second)
-  }
-
-  with_tool(() => {
-    _ = write_evening(drawn)
-    plain = evenings.single_spaced(run_command("station log0 --dip 0s").stdout)
-    folded = evenings.single_spaced(run_command("station log0 --dip 0s --segue 10s").stdout)
-    for row in plain.filter(line => is_silence_row(line) and not folded.has(line)) {
-      start = row.words().list()[1]
-      noted = folded
-          .filter(line => line.contains(", then a gap of ") and line.words().list()[2] <= start)
-          .last()
-        else panic("a row was dropped with no note")
-      note = noted.cut_text(", then a gap of ").1 else panic("it has a note")
-      expect names_in(row).filter(name => not note.contains(name)) == []
-    }
-  })
 }
 
 test "a song is one line however its accents were logged, and is sorted as composed"

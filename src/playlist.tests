@@ -90,26 +90,8 @@ test "the whole report matches a plain model" (seed: Int, tick: Tick) {
   expect_report_of_model(evenings.random_evening(edit rng, tick, dip), dip)
 }
 
-test "on any station, segues match the plain model" (seed: Int, tick: Tick) {
-  var rng = random.new(seed)
-  (dip, longest_segue) = (evenings.random_dip(edit rng, tick), evenings.random_dip(edit rng, tick))
-  expect_report_of_model(evenings.random_evening(edit rng, tick, longest_segue), dip, longest_segue)
-}
-
-test "among many gaps, just the segues are noted" (seed: Int, tick: Tick) {
-  var rng = random.new(seed)
-  (dip, longest_segue) = (evenings.random_dip(edit rng, tick), evenings.random_dip(edit rng, tick))
-  expect_report_of_model(evenings.gappy_evening(edit rng, tick, longest_segue), dip, longest_segue)
-}
-
 test "where routes tie, a silence gets a row just for each cause" (seed: Int, tick: Tick) {
   var rng = random.new(seed)
   dip = evenings.random_dip(edit rng, tick)
   expect_report_of_model(evenings.parallel_evening(edit rng, tick, dip), dip)
-}
-
-test "where routes tie, a segue's note has each cause once" (seed: Int, tick: Tick) {
-  var rng = random.new(seed)
-  dip = evenings.random_dip(edit rng, tick)
-  expect_report_of_model(evenings.parallel_evening(edit rng, tick, dip), dip, model.hour)
 }
