@@ -223,6 +223,11 @@ pub fn random_logs(edit rng: random.Rng, entries: [Entry]) -> List<List<Entry>> 
   logs
 }
 
+// Gives each entry the line that it has if they're all in one log.
+pub fn in_one_log(drawn: Evening) -> Evening {
+  Evening { ..drawn, entries: model.merged([drawn.entries]) }
+}
+
 fn log_line(entry: Entry) -> Text {
   style = Style { offset: entry.offset, places: 6 }
   time_text = style.date_and_clock(entry.at).replace(" ", "T") + style.zone()

@@ -39,6 +39,16 @@ pub fn events_of(events: [Str]) -> List<Event> {
 
 pub fn broadcast_of(events: [Str]) -> Broadcast { replay.run(test_station(), events_of(events)) }
 
+// Two players with faders and previews, and one for station IDs that goes straight to the stream.
+pub const three_players = """
+  player cd -> cd-fader, phones
+  player deck -> deck-fader, phones
+  player carts -> stream
+  fader cd-fader -> stream
+  fader deck-fader -> stream
+  mixer phones
+  """
+
 // A player on two faders, which each feed a main and a backup switch, but in the opposite order.
 pub const main_and_backup = """
   player auto -> fa, fb

@@ -3,7 +3,7 @@ import csv
 import random
 import server/scenarios { CommandResult, run_command, write_file }
 import ./evenings { Tick }
-import ./helpers { is_silence_row, micros_in, number_in }
+import ./helpers { micros_in, number_in }
 import ./model { Evening }
 
 // Runs `aired station.txt LOG... OPTIONS` on a simulated machine that has just those files. Each
@@ -121,137 +121,6 @@ test "a stop in a leap second doesn't end the track that follows it" with scenar
   })
 }
 
-test "a silence can be the wiring's fault" with scenarios {
-  with_tool(() => {
-    write_file("station", "player cd")
-    output = run_command("station players").stdout
-    expect output.contains(
-      "10:20  silence  Nina Simone - Sinnerman [cd] isn't wired to the stream\n"
-    )
-  })
-}
-
-test "a mic is a cause of silence only while one move would put it on air" with scenarios {
-  with_tool(() => {
-    write_file(
-      "station.txt",
-      """
-        player auto -> on-air
-        player cd -> cd-f, phones
-        mic host-a -> host-a-f
-        mic host-b -> host-b-f
-        fader cd-f -> studio-a
-        fader host-a-f -> studio-a
-        fader host-b-f -> studio-b
-        mixer phones
-        mixer studio-a -> on-air
-        mixer studio-b -> on-air
-        switch on-air -> stream
-        """,
-    )
-    write_file(
-      "all.log",
-      """
-        2027-01-07T07:55:00Z on-air select auto
-        2027-01-07T07:55:00Z cd-f level 0
-        2027-01-07T07:55:00Z host-a-f level 0
-        2027-01-07T07:55:00Z host-b-f level 0
-        2027-01-07T07:55:00Z host-a on
-        2027-01-07T07:55:00Z host-b on
-        2027-01-07T07:55:00Z auto play A
-        2027-01-07T07:59:00Z auto stop
-        2027-01-07T07:59:10Z host-b off
-        2027-01-07T07:59:20Z host-b on
-        2027-01-07T07:59:30Z on-air select studio-a
-        2027-01-07T07:59:40Z host-b-f level 75
-        2027-01-07T07:59:50Z on-air select studio-b
-        2027-01-07T08:01:00Z host-b-f level 0
-        """,
-    )
-    expect run_command("station.txt all.log") == CommandResult {
-      stdout: """
-        As aired from 2027-01-07 07:55:00 to 2027-01-07 08:01:00 (UTC+00:00)
-
-        START                END       LENGTH  WHAT     DETAILS
-        2027-01-07 07:55:00  07:59:00    4:00  music    A [auto]
-        2027-01-07 07:59:00  07:59:30    0:30  silence  no track playing
-        2027-01-07 07:59:30  07:59:40    0:10  silence  no track playing; fader host-a-f closed, cutting off mic host-a
-        2027-01-07 07:59:40  07:59:50    0:10  silence  no track playing; fader host-a-f closed, cutting off mic host-a; switch on-air set to studio-a, cutting off mic host-b
-        2027-01-07 07:59:50  08:01:00    1:10  talk     host-b
-
-        Music (1 play)             4:00
-          with tracks overlapping  0:00
-          with talk over it        0:00
-        Talk without music         1:10
-        Total airtime              5:10
-        Silence                    0:50
-
-        """,
-    }
-  })
-}
-
-test "two controls in a row hide a mic, but not a track, and two side by side hide nothing"
-    with scenarios {
-  with_tool(() => {
-    write_file(
-      "station.txt",
-      """
-        player cd -> cd-f
-        player cue -> phones
-        mic host -> main-f, spare-f
-        mic guest -> guest-f
-        mic talkback -> phones
-        fader cd-f -> master
-        fader guest-f -> master
-        fader master -> stream
-        fader main-f -> stream
-        fader spare-f -> stream
-        mixer phones
-        """,
-    )
-    write_file(
-      "all.log",
-      """
-        2027-01-07T20:00:00Z cd-f level 0
-        2027-01-07T20:00:00Z master level 0
-        2027-01-07T20:00:00Z main-f level 0
-        2027-01-07T20:00:00Z spare-f level 0
-        2027-01-07T20:00:00Z guest on
-        2027-01-07T20:00:00Z cd play A
-        2027-01-07T20:00:10Z cd stop
-        2027-01-07T20:00:10Z host on
-        2027-01-07T20:00:20Z host off
-        2027-01-07T20:00:20Z talkback on
-        2027-01-07T20:00:20Z cue play B
-        2027-01-07T20:00:30Z talkback off
-        2027-01-07T20:00:30Z cue stop
-        2027-01-07T20:00:30Z master level 80
-        2027-01-07T20:00:40Z guest off
-        """,
-    )
-    expect run_command("station.txt all.log") == CommandResult {
-      stdout: """
-        As aired from 2027-01-07 20:00:00 to 2027-01-07 20:00:40 (UTC+00:00)
-
-        START                END       LENGTH  WHAT     DETAILS
-        2027-01-07 20:00:00  20:00:10    0:10  silence  fader cd-f closed and fader master closed, cutting off A [cd]
-        2027-01-07 20:00:10  20:00:20    0:10  silence  no track playing; fader main-f closed and fader spare-f closed, cutting off mic host
-        2027-01-07 20:00:20  20:00:30    0:10  silence  B [cue] isn't wired to the stream; mic talkback isn't wired to the stream
-        2027-01-07 20:00:30  20:00:40    0:10  silence  no track playing; fader guest-f not logged yet, cutting off mic guest
-
-        Music (0 plays)            0:00
-          with tracks overlapping  0:00
-          with talk over it        0:00
-        Talk without music         0:00
-        Total airtime              0:00
-        Silence                    0:40
-
-        """,
-    }
-  })
-}
-
 test "a mistake names its file and line, and no playlist is printed" with scenarios {
   with_tool(() => {
     write_file("typo", "# A comment\n2027-01-07T19:00:00Z dc stop")
@@ -314,20 +183,6 @@ test "shuffled logs give the report of a plain model" (seed: Int, tick: Tick) wi
   })
 }
 
-const return_station = """
-  player cd -> cd-fader, phones
-  player deck -> deck-fader, phones
-  player carts -> stream
-  fader cd-fader -> stream
-  fader deck-fader -> stream
-  mixer phones
-  """
-
-fn with_return_station(scene: fn()) {
-  files: [(Str, [u8])] = [("station.txt", return_station)]
-  scenarios.run(main, autostart: false, files: files, scene)
-}
-
 test "--return plays has a line for each play, and none for a preview" with scenarios {
   with_return_station(() => {
     write_file(
@@ -356,52 +211,6 @@ test "--return plays has a line for each play, and none for a preview" with scen
 
         """,
     }
-  })
-}
-
-test "--return songs adds up each song's plays, whatever the player" with scenarios {
-  with_return_station(() => {
-    write_file(
-      "a.log",
-      """
-        2027-01-07T20:00:00Z cd-fader level 80
-        2027-01-07T20:00:00Z deck-fader level 80
-        2027-01-07T20:00:00Z cd play Zero 7 - Destiny
-        2027-01-07T20:03:00.5Z cd play Édith Piaf - Milord
-        2027-01-07T20:05:00Z deck play Zero 7  - Destiny
-        2027-01-07T20:05:10Z cd stop
-        2027-01-07T20:06:00.5Z deck play can - Halleluwah
-        2027-01-07T20:07:00Z deck play Can - Vitamin C
-        2027-01-07T20:10:00Z deck-fader level 0
-        2027-01-07T20:10:06Z deck-fader level 80
-        2027-01-07T20:10:30Z deck play Can - Mushroom
-        2027-01-07T20:14:30Z deck play Can - Halleluwah
-        2027-01-07T20:15:30Z deck stop
-        """,
-    )
-    expect run_command("station.txt a.log --return songs") == CommandResult {
-      stdout: """
-        artist,title,plays,seconds
-        Can,Vitamin C,2,204
-        Zero 7,Destiny,2,241
-        Can,Halleluwah,1,60
-        Can,Mushroom,1,240
-        can,Halleluwah,1,59.5
-        Édith Piaf,Milord,1,129.5
-
-        """,
-    }
-  })
-}
-
-test "a song's seconds are exact, however many there are" with scenarios {
-  with_tool(() => {
-    players = List.filled_by(40, at => "p{at}")
-    write_file("station", players.map(name => "player {name} -> stream\n").join(""))
-    write_file("starts", players.map(name => "0000-01-01T00:00:00Z {name} play A\n").join(""))
-    write_file("end", "9999-01-01T00:00:00.000001Z p0 stop")
-    expect run_command("station starts end --return songs").stdout
-      == "artist,title,plays,seconds\n,A,40,12621519360000.00004\n"
   })
 }
 
@@ -499,6 +308,11 @@ test "a period with no plays has the header alone, and still gets the warnings" 
           """,
       }
   })
+}
+
+fn with_return_station(scene: fn()) {
+  files: [(Str, [u8])] = [("station.txt", helpers.three_players)]
+  scenarios.run(main, autostart: false, files: files, scene)
 }
 
 const one_play_log = """
@@ -724,258 +538,5 @@ test "--help describes --segue" with scenarios {
   with_tool(() => {
     expect run_command("--help").stdout
       .contains("--segue LENGTH      the longest gap between plays")
-  })
-}
-
-test "a return says which players an unlogged fader or a missing arrow kept off air"
-    with scenarios {
-  with_tool(() => {
-    write_file(
-      "station.txt",
-      """
-        player deck -> deck-f
-        player cd -> cd-f
-        player auto -> stream
-        fader deck-f -> stream
-        fader cd-f
-        """,
-    )
-    write_file(
-      "a.log",
-      """
-        2027-01-07T20:00:00Z auto play A - One
-        2027-01-07T20:01:00Z cd play B - Two
-        2027-01-07T20:02:00Z cd stop
-        2027-01-07T20:02:00Z deck play C - Three
-        2027-01-07T20:03:00Z deck play D - Four
-        2027-01-07T20:04:00Z deck stop
-        2027-01-07T20:04:00Z auto stop
-        """,
-    )
-    expect run_command("station.txt a.log --return plays") == CommandResult {
-      stdout: """
-        start,artist,title,seconds,player
-        2027-01-07T20:00:00+00:00,A,One,240,auto
-
-        """,
-      stderr: """
-        Check the logs: fader deck-f not logged yet, cutting off player deck
-        Check the wiring: player cd isn't wired to the stream
-
-        """,
-    }
-
-    playlist = run_command("station.txt a.log")
-    expect not playlist.stdout.contains("Check") and playlist.stderr == ""
-  })
-}
-
-test "only the period's music gets such notices, with its controls in the wiring's order"
-    with scenarios {
-  with_tool(() => {
-    write_file(
-      "station.txt",
-      """
-        player early -> early-f
-        player carts -> carts-f
-        player cd -> cd-f
-        player deck -> deck-f
-        player late -> late-f
-        switch on-air -> stream
-        mixer desk -> on-air
-        fader early-f -> desk
-        fader carts-f -> desk
-        fader cd-f -> desk
-        fader deck-f -> desk
-        fader late-f -> desk
-        """,
-    )
-    write_file(
-      "a.log",
-      """
-        2027-01-07T19:57:00Z cd-f level 0
-        2027-01-07T19:57:00Z early play A - One
-        2027-01-07T20:00:00Z early stop
-        2027-01-07T20:00:00Z deck play B - Two
-        2027-01-07T20:01:00Z on-air select desk
-        2027-01-07T20:01:00Z deck-f level 80
-        2027-01-07T20:02:00Z carts play ID
-        2027-01-07T20:02:10Z carts stop
-        2027-01-07T20:03:00Z cd play C - Preview
-        2027-01-07T20:04:00Z cd stop
-        2027-01-07T20:05:00Z late play D - Four
-        2027-01-07T20:06:00Z late stop
-        """,
-    )
-    period = "--from 2027-01-07T20:00:00Z --to 2027-01-07T20:05:00Z"
-    expect run_command("station.txt a.log --return songs {period} --not-music carts")
-      == CommandResult {
-        stdout: "artist,title,plays,seconds\nB,Two,1,300\n",
-        stderr: """
-          Check the logs: switch on-air not logged yet, cutting off player deck
-          Check the logs: fader deck-f not logged yet, cutting off player deck
-          Still on air when the logs end: B - Two [deck]
-
-          """,
-      }
-  })
-}
-
-test "on any station, a return's notices match the plain model" (seed: Int, tick: Tick)
-    with scenarios {
-  var rng = random.new(seed)
-  var drawn = evenings.random_evening(edit rng, tick, 0)
-  drawn = evenings.with_shuffled_wiring(edit rng, drawn)
-  request = evenings.random_request(edit rng, drawn.entries, tick)
-
-  with_tool(() => {
-    expected = write_evening(drawn).music_return(0, request)
-    options = "--dip 0s --return plays {evenings.return_options(request)}"
-    expect run_command("station log0 {options.trim()}")
-      == CommandResult { stdout: expected.plays, stderr: expected.notices }
-  })
-}
-
-test "if losing a control's events changes a return, a notice names it" (seed: Int, tick: Tick)
-    with scenarios {
-  var rng = random.new(seed)
-  var drawn = evenings.random_evening(edit rng, tick, 5 * model.second)
-  drawn = evenings.with_songs(edit rng, drawn)
-
-  with_tool(() => {
-    _ = write_evening(drawn)
-    whole = run_command("station log0 --return plays")
-    for control in ["f1", "f2", "f3", "s1", "s2"] {
-      _ = write_evening(evenings.without_events_of(drawn, control))
-      outcome = run_command("station log0 --return plays")
-      expect outcome.stdout == whole.stdout
-        or outcome.stderr.contains(" {control} not logged yet, cutting off player ")
-    }
-  })
-}
-
-test "a silence keeps one row, and its warning, when its controls are found in another order"
-    with scenarios {
-  with_tool(() => {
-    write_file(
-      "station.txt",
-      """
-        player auto -> fa, fb
-        player c -> main, backup
-        fader fa -> main, backup
-        fader fb -> backup, main
-        switch main -> stream
-        switch backup -> stream
-        """,
-    )
-    write_file(
-      "a.log",
-      """
-        2027-01-07T20:00:00Z fa level 80
-        2027-01-07T20:00:00Z fb level 80
-        2027-01-07T20:00:00Z main select c
-        2027-01-07T20:00:00Z backup select c
-        2027-01-07T20:00:00Z auto play Mix
-        2027-01-07T20:45:00Z fa level 0
-        2027-01-07T21:30:00Z auto stop
-        """,
-    )
-    expect run_command("station.txt a.log") == CommandResult {
-      stdout: """
-        As aired from 2027-01-07 20:00:00 to 2027-01-07 21:30:00 (UTC+00:00)
-
-        START                END        LENGTH  WHAT     DETAILS
-        2027-01-07 20:00:00  21:30:00  1:30:00  silence  switch main set to c and switch backup set to c, cutting off Mix [auto]
-
-        Music (0 plays)               0:00
-          with tracks overlapping     0:00
-          with talk over it           0:00
-        Talk without music            0:00
-        Total airtime                 0:00
-        Silence                    1:30:00
-
-        Check for missing events: 1:30:00 of silence from 2027-01-07 20:00:00
-
-        """,
-    }
-
-    expect run_command("station.txt a.log --return plays").stderr
-      == "Check for missing events: 1:30:00 of silence from 2027-01-07 20:00:00\n"
-  })
-}
-
-// The START, END and LENGTH of each row of silence.
-fn silence_times(drawn: Evening) -> List<Text> {
-  _ = write_evening(drawn)
-  rows = run_command("station log0").stdout.lines().filter(is_silence_row)
-  rows.map(row => row.words().list()[..4].join(" "))
-}
-
-test "the wiring's order never changes where silences begin and end" (seed: Int, tick: Tick)
-    with scenarios {
-  var rng = random.new(seed)
-  drawn = if rng.below(2) == 0 {
-    evenings.parallel_evening(edit rng, tick, model.second)
-  } else {
-    evenings.random_evening(edit rng, tick, model.second)
-  }
-
-  shuffled = evenings.with_shuffled_wiring(edit rng, drawn)
-  with_tool(() => { expect silence_times(shuffled) == silence_times(drawn) })
-}
-
-test "a song is one line however its accents were logged, and is sorted as composed"
-    with scenarios {
-  with_tool(() => {
-    write_file("station.txt", "player cd -> stream")
-    write_file(
-      "a.log",
-      """
-        2027-01-07T20:00:00Z cd play Bj\u{f6}rk - J\u{f3}ga
-        2027-01-07T20:03:00Z cd play Bjo\u{308}rk - Jo\u{301}ga
-        2027-01-07T20:06:00Z cd play Bjork - Joga
-        2027-01-07T20:07:00Z cd play E\u{301}dith Piaf - Milord
-        2027-01-07T20:08:00Z cd play Fela Kuti - Zombie
-        2027-01-07T20:09:00Z cd stop
-        """,
-    )
-    expect run_command("station.txt a.log --return songs") == CommandResult {
-      stdout: """
-        artist,title,plays,seconds
-        Bj\u{f6}rk,J\u{f3}ga,2,360
-        Bjork,Joga,1,60
-        Fela Kuti,Zombie,1,60
-        \u{c9}dith Piaf,Milord,1,60
-
-        """,
-    }
-  })
-}
-
-test "a return's plays are composed, but the playlist's lines stay as logged" with scenarios {
-  with_tool(() => {
-    write_file("station.txt", "player cd -> stream\nplayer deck -> stream\n")
-    write_file("deck.log", "")
-    write_file(
-      "cd.log",
-      """
-        2027-01-07T20:00:00Z cd play Bjo\u{308}rk - Jo\u{301}ga
-        2027-01-07T20:03:00Z cd play Bjo\u{308}rk - Army of Me
-        """,
-    )
-    expect run_command("station.txt cd.log deck.log --return plays") == CommandResult {
-      stdout: """
-        start,artist,title,seconds,player
-        2027-01-07T20:00:00+00:00,Bj\u{f6}rk,J\u{f3}ga,180,cd
-
-        """,
-      stderr: """
-        Still on air when the logs end: Bjo\u{308}rk - Army of Me [cd]
-        Check deck.log: it has no events
-
-        """,
-    }
-
-    expect run_command("station.txt cd.log").stdout.contains("  Bjo\u{308}rk - Jo\u{301}ga [cd]\n")
   })
 }

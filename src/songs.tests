@@ -1,4 +1,8 @@
-import ./helpers { broadcast_of }
+import server/scenarios { CommandResult }
+import ./helpers { broadcast_of, three_players }
+import ./main { run_aired }
+
+with scenarios
 
 test "a title is split at its first dash between spaces" {
   (logged, artist, title) = each(
@@ -53,4 +57,90 @@ test "titles that are printed alike are one song" {
 test "ties go by artist and then title, in order of code points" {
   expect songs_in(["\u{1f3b5} - A", "\u{ff21} - A", "A ! - A", "A - Z", "A - B", "Z"])
     == ["|Z|1", "A|B|1", "A|Z|1", "A !|A|1", "\u{ff21}|A|1", "\u{1f3b5}|A|1"]
+}
+
+test "--return songs adds up each song's plays, whatever the player" {
+  log = """
+    2027-01-07T20:00:00Z cd-fader level 80
+    2027-01-07T20:00:00Z deck-fader level 80
+    2027-01-07T20:00:00Z cd play Zero 7 - Destiny
+    2027-01-07T20:03:00.5Z cd play Édith Piaf - Milord
+    2027-01-07T20:05:00Z deck play Zero 7  - Destiny
+    2027-01-07T20:05:10Z cd stop
+    2027-01-07T20:06:00.5Z deck play can - Halleluwah
+    2027-01-07T20:07:00Z deck play Can - Vitamin C
+    2027-01-07T20:10:00Z deck-fader level 0
+    2027-01-07T20:10:06Z deck-fader level 80
+    2027-01-07T20:10:30Z deck play Can - Mushroom
+    2027-01-07T20:14:30Z deck play Can - Halleluwah
+    2027-01-07T20:15:30Z deck stop
+    """
+  expect run_aired(three_players, [("a.log", log)], "--return songs") == CommandResult {
+    stdout: """
+      artist,title,plays,seconds
+      Can,Vitamin C,2,204
+      Zero 7,Destiny,2,241
+      Can,Halleluwah,1,60
+      Can,Mushroom,1,240
+      can,Halleluwah,1,59.5
+      Édith Piaf,Milord,1,129.5
+
+      """,
+  }
+}
+
+test "a song's seconds are exact, however many there are" {
+  players = List.filled_by(40, at => "p{at}")
+  station = players.map(name => "player {name} -> stream\n").join("")
+  starts = players.map(name => "0000-01-01T00:00:00Z {name} play A\n").join("")
+  end = "9999-01-01T00:00:00.000001Z p0 stop"
+  expect run_aired(station, [("starts", starts), ("end", end)], "--return songs").stdout
+    == "artist,title,plays,seconds\n,A,40,12621519360000.00004\n"
+}
+
+test "a song is one line however its accents were logged, and is sorted as composed" {
+  station = "player cd -> stream"
+  log = """
+    2027-01-07T20:00:00Z cd play Bj\u{f6}rk - J\u{f3}ga
+    2027-01-07T20:03:00Z cd play Bjo\u{308}rk - Jo\u{301}ga
+    2027-01-07T20:06:00Z cd play Bjork - Joga
+    2027-01-07T20:07:00Z cd play E\u{301}dith Piaf - Milord
+    2027-01-07T20:08:00Z cd play Fela Kuti - Zombie
+    2027-01-07T20:09:00Z cd stop
+    """
+  expect run_aired(station, [("a.log", log)], "--return songs") == CommandResult {
+    stdout: """
+      artist,title,plays,seconds
+      Bj\u{f6}rk,J\u{f3}ga,2,360
+      Bjork,Joga,1,60
+      Fela Kuti,Zombie,1,60
+      \u{c9}dith Piaf,Milord,1,60
+
+      """,
+  }
+}
+
+test "a return's plays are composed, but the playlist's lines stay as logged" {
+  station = "player cd -> stream\nplayer deck -> stream\n"
+  deck_log = ""
+  cd_log = """
+    2027-01-07T20:00:00Z cd play Bjo\u{308}rk - Jo\u{301}ga
+    2027-01-07T20:03:00Z cd play Bjo\u{308}rk - Army of Me
+    """
+  outcome = run_aired(station, [("cd.log", cd_log), ("deck.log", deck_log)], "--return plays")
+  expect outcome == CommandResult {
+    stdout: """
+      start,artist,title,seconds,player
+      2027-01-07T20:00:00+00:00,Bj\u{f6}rk,J\u{f3}ga,180,cd
+
+      """,
+    stderr: """
+      Still on air when the logs end: Bjo\u{308}rk - Army of Me [cd]
+      Check deck.log: it has no events
+
+      """,
+  }
+
+  expect run_aired(station, [("cd.log", cd_log)]).stdout
+    .contains("  Bjo\u{308}rk - Jo\u{301}ga [cd]\n")
 }
