@@ -1,4 +1,8 @@
-import ./helpers { broadcast_of }
+import server/scenarios
+import ./helpers { broadcast_of, three_players }
+import ./main { run_aired }
+
+with scenarios
 
 fn plays_in(events: [Str], longest_dip: DipLimit = 5s) -> List<Text> {
   broadcast = broadcast_of(["0 cd-fader level 80"] + events)
@@ -34,6 +38,30 @@ test "a gap is compared with the limit to the microsecond" {
   )
   events = ["0 cd play A", "10 cd-fader level 0", "{back} cd-fader level 70", "60 cd stop"]
   expect plays_in(events, longest_dip).size == count
+}
+
+// A track whose fader is closed from 19:05:00 until this many seconds later.
+fn log_with_dip(seconds: Str) -> Text {
+  """
+    2027-01-07T19:00:00Z cd-fader level 80
+    2027-01-07T19:00:00Z cd play A
+    2027-01-07T19:05:00Z cd-fader level 0
+    2027-01-07T19:05:{seconds}Z cd-fader level 80
+    2027-01-07T19:10:20Z cd stop
+    """
+}
+
+test "--dip sets the longest gap in a play" {
+  log = log_with_dip("02")
+  expect run_aired(three_players, [("a.log", log)], "--dip 2s").stdout.count("  music  ") == 1
+  expect run_aired(three_players, [("a.log", log)], "--dip 1999ms").stdout.count("  music  ") == 2
+  expect run_aired(three_players, [("a.log", log)], "--dip=-1s").exit_code == 2
+}
+
+test "without --dip, the longest gap in a play is 5 seconds" {
+  (back, count) = each(("05", 1), ("05.000001", 2))
+  log = log_with_dip(back)
+  expect run_aired(three_players, [("a.log", log)]).stdout.count("  music  ") == count
 }
 
 test "dips are judged one at a time" {
