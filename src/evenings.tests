@@ -31,7 +31,7 @@ pub table Tick | micros: Int {
 fn pick<T: Copy>(edit rng: random.Rng, choices: [T]) -> T { choices[rng.below(choices.size)] }
 
 // Any wiring can come up, with loops, dead ends and parallel routes.
-fn random_cables(edit rng: random.Rng) -> List<Cable> {
+fn random_station(edit rng: random.Rng) -> Evening {
   var cables = List<Cable>()
   for source in sources + others {
     for _ in 0..1 + rng.below(2) {
@@ -39,7 +39,7 @@ fn random_cables(edit rng: random.Rng) -> List<Cable> {
     }
   }
 
-  cables
+  Evening { parts: sources + others, cables, entries: [] }
 }
 
 fn Evening.random_action(self, edit rng: random.Rng, part: Text) -> (Text, Text)? {
@@ -64,21 +64,81 @@ pub fn random_dip(edit rng: random.Rng, tick: Tick) -> Int {
   pick(edit rng, [0, 5 * model.second, any_dip])
 }
 
-// Many events come together or a tick apart, and many gaps are at the dip limit or just beside it.
-fn random_wait(edit rng: random.Rng, tick: Int, dip: Int) -> Int {
+// Either nearly all events come together, or many gaps are at a limit or just beside it.
+type Pace = crowded | around(limit: Int)
+
+// The time from one event to the next. At any pace, many come together or a tick apart.
+fn random_wait(edit rng: random.Rng, tick: Int, pace: Pace) -> Int {
+  :around(limit) = pace else return pick(edit rng, [0, 0, 0, 0, 0, 0, 0, tick])
   any_wait = rng.below(2 * model.second / tick + 1) * tick
-  pick(edit rng, [0, 0, 0, tick, tick, any_wait, any_wait, max(dip - tick, 0), dip, dip + tick])
+  beside: List<Int> = [max(limit - tick, 0), limit, limit + tick]
+  pick(edit rng, [0, 0, 0, tick, tick, any_wait, any_wait] + beside)
+}
+
+// How to draw an evening's entries. A part that's listed more often in `parts` gets more of them.
+data Schedule {
+  parts: List<Text>,
+  tick: Tick,
+  pace: Pace,
+  start: Int = 20 * model.hour,
+  size: Int = 60,
+  offsets: List<Int> = [0],
+}
+
+// Draws the entries of a station that has none yet.
+fn with_entries(edit rng: random.Rng, take evening: Evening, schedule: Schedule) -> Evening {
+  var at = schedule.start
+  while evening.entries.size < schedule.size {
+    part = pick(edit rng, schedule.parts)
+    (verb, value) = evening.random_action(edit rng, part) else continue
+    evening.entries.push(Entry { at, offset: pick(edit rng, schedule.offsets), part, verb, value })
+    at += random_wait(edit rng, schedule.tick.micros, schedule.pace)
+  }
+
+  evening
 }
 
 // It begins just before midnight at some of the offsets.
 pub fn random_evening(edit rng: random.Rng, tick: Tick, dip: Int) -> Evening {
-  var at = (23 * 3600 - 10) * model.second + pick(edit rng, [0, 3600 * model.second, tick.micros])
-  var evening = Evening { parts: sources + others, cables: random_cables(edit rng), entries: [] }
-  while evening.entries.size < 60 {
-    part = pick(edit rng, evening.parts)
-    (verb, value) = evening.random_action(edit rng, part) else continue
-    evening.entries.push(Entry { at, offset: pick(edit rng, offsets), part, verb, value })
-    at += random_wait(edit rng, tick.micros, dip)
+  start = 23 * model.hour - 10 * model.second + pick(edit rng, [0, model.hour, tick.micros])
+  station = random_station(edit rng)
+  schedule = Schedule { parts: station.parts, tick, pace: :around(dip), start, offsets }
+  with_entries(edit rng, station, schedule)
+}
+
+// The players do a lot at each of a few instants, so their events meet in every order.
+pub fn crowded_evening(edit rng: random.Rng, tick: Tick) -> Evening {
+  station = random_station(edit rng)
+  parts = station.parts.flat_map(part => ["p1", "p1", "p2", "p2", part])
+  with_entries(edit rng, station, Schedule { parts, tick, pace: :crowded, size: 40, offsets })
+}
+
+// Two players and a mic share one fader, so there are many gaps, with and without causes, and plays
+// often end together.
+pub fn gappy_evening(edit rng: random.Rng, tick: Tick, longest_segue: Int) -> Evening {
+  var cables = sources.map(source => Cable { source, target: "f1" })
+  cables.push(Cable { source: "f1", target: "stream" })
+  station = Evening { parts: sources + ["f1"], cables, entries: [] }
+  parts: List<Text> = ["p1", "p1", "p2", "p2", "f1", "f1", "v1"]
+  with_entries(edit rng, station, Schedule { parts, tick, pace: :around(longest_segue) })
+}
+
+// Every source feeds every fader, and every fader both switches, so blocked routes often tie.
+pub fn parallel_evening(edit rng: random.Rng, tick: Tick, wait: Int) -> Evening {
+  layers: List<List<Text>> = [["p1", "p2", "v1", "m1"], ["f1", "f2"], ["s1", "s2"], ["stream"]]
+  var cables = layers[2].map(target => Cable { source: "m1", target })
+  for at in 1..layers.size {
+    for source in layers[at - 1] { cables += layers[at].map(target => Cable { source, target }) }
+  }
+
+  parts = layers[..3].flat_map(layer => layer)
+  station = with_shuffled_wiring(edit rng, Evening { parts, cables, entries: [] })
+  busy: List<Text> = ["p1", "p2", "v1", "f1", "f1", "f2", "f2", "s1", "s2"]
+  var evening = with_entries(edit rng, station, Schedule { parts: busy, tick, pace: :around(wait) })
+
+  // The switches are mostly set to the mixer, so that they block every fader.
+  for edit entry in evening.entries {
+    if entry.verb == "select" { entry.value = pick(edit rng, ["m1", "m1", entry.value]) }
   }
 
   evening
@@ -96,59 +156,6 @@ pub fn with_holes(edit rng: random.Rng, take evening: Evening, tick: Tick) -> Ev
     ])
     gap = evening.entries[first].at - evening.entries[first - 1].at
     for edit entry in evening.entries[first..] { entry.at += hole - gap }
-  }
-
-  evening
-}
-
-// The players do a lot at each of a few instants, so their events meet in every order.
-pub fn crowded_evening(edit rng: random.Rng, tick: Tick) -> Evening {
-  var at = 20 * 3600 * model.second
-  var evening = Evening { parts: sources + others, cables: random_cables(edit rng), entries: [] }
-  while evening.entries.size < 40 {
-    part = pick(edit rng, ["p1", "p1", "p2", "p2", pick(edit rng, evening.parts)])
-    (verb, value) = evening.random_action(edit rng, part) else continue
-    evening.entries.push(Entry { at, offset: pick(edit rng, offsets), part, verb, value })
-    if rng.below(8) == 0 { at += tick.micros }
-  }
-
-  evening
-}
-
-// Two players and a mic share one fader, so there are many gaps, with and without causes, and plays
-// often end together.
-pub fn gappy_evening(edit rng: random.Rng, tick: Tick, longest_segue: Int) -> Evening {
-  var cables = sources.map(source => Cable { source, target: "f1" })
-  cables.push(Cable { source: "f1", target: "stream" })
-  var at = 20 * 3600 * model.second
-  var evening = Evening { parts: sources + ["f1"], cables, entries: [] }
-  while evening.entries.size < 60 {
-    part = pick(edit rng, ["p1", "p1", "p2", "p2", "f1", "f1", "v1"])
-    (verb, value) = evening.random_action(edit rng, part) else continue
-    evening.entries.push(Entry { at, offset: 0, part, verb, value })
-    at += random_wait(edit rng, tick.micros, longest_segue)
-  }
-
-  evening
-}
-
-// Every source feeds every fader, and every fader both switches, so blocked routes often tie.
-pub fn parallel_evening(edit rng: random.Rng, tick: Tick, wait: Int) -> Evening {
-  layers: List<List<Text>> = [["p1", "p2", "v1", "m1"], ["f1", "f2"], ["s1", "s2"], ["stream"]]
-  var cables = layers[2].map(target => Cable { source: "m1", target })
-  for at in 1..layers.size {
-    for source in layers[at - 1] { cables += layers[at].map(target => Cable { source, target }) }
-  }
-
-  parts = layers[..3].flat_map(layer => layer)
-  var evening = with_shuffled_wiring(edit rng, Evening { parts, cables, entries: [] })
-  var at = 20 * 3600 * model.second
-  while evening.entries.size < 60 {
-    part = pick(edit rng, ["p1", "p2", "v1", "f1", "f1", "f2", "f2", "s1", "s2"])
-    (verb, drawn) = evening.random_action(edit rng, part) else continue
-    value = if verb == "select" { pick(edit rng, ["m1", "m1", drawn]) } else { drawn }
-    evening.entries.push(Entry { at, offset: 0, part, verb, value })
-    at += random_wait(edit rng, tick.micros, wait)
   }
 
   evening
