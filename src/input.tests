@@ -41,3 +41,20 @@ test "a mistake outside the period still stops the return" {
   expect run_aired(one_player, [("a.log", log)], "--return plays --to 2027-02-01T00:00:00Z")
     == refusal(1, "a.log: line 3: this player has no track to resume")
 }
+
+test "a mistake names its own log, among empty and earlier ones" {
+  station = "player cd -> stream\n"
+  b_log = """
+    # Late
+
+    2027-01-07T20:04:00Z cd resume
+    """
+  empty_log = ""
+  a_log = """
+    2027-01-07T20:00:00Z cd play A - One
+    2027-01-07T20:03:00Z cd stop
+    """
+  log_files: [(Str, Str)] = [("b.log", b_log), ("empty.log", empty_log), ("a.log", a_log)]
+  expect run_aired(station, log_files, "--return plays --to 2027-01-07T20:03:00Z")
+    == refusal(1, "b.log: line 3: this player has no track to resume")
+}

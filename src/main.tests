@@ -59,6 +59,13 @@ test "a wrong option is named, and nothing is printed" {
   expect outcome.stderr.starts_with("aired: {name}")
 }
 
+test "a wrong --not-music is reported before a mistake in a log" {
+  station = "player cd -> stream\n"
+  log = "2027-01-07T20:00:00Z dc stop\n"
+  expect run_aired(station, [("a.log", log)], "--return songs --not-music carts")
+    == refusal(2, "--not-music: the wiring has no player called carts")
+}
+
 test "--help describes --segue" {
   expect run_aired("", [], "--help").stdout
     .contains("--segue LENGTH      the longest gap between plays")

@@ -82,6 +82,45 @@ test "only the period's music gets such notices, with its controls in the wiring
   }
 }
 
+test "a track that's carried over gets a notice, but not a paused one or one at the last event" {
+  station = """
+    player cd -> cd-f
+    player deck -> deck-f
+    player tape -> tape-f
+    player late
+    player auto -> stream
+    fader cd-f -> stream
+    fader deck-f -> stream
+    fader tape-f -> stream
+    """
+  log = """
+    2027-01-07T19:58:00Z cd play A - Carried Over
+    2027-01-07T19:58:00Z deck play B - Paused
+    2027-01-07T20:00:00Z deck pause
+    2027-01-07T20:00:00Z auto play C - Three
+    2027-01-07T20:00:01Z cd stop
+    2027-01-07T20:01:00Z tape play D - Four
+    2027-01-07T20:01:00Z tape-f level 80
+    2027-01-07T20:03:00Z tape stop
+    2027-01-07T20:03:00Z auto stop
+    2027-01-07T20:03:00Z late play E - Last
+    """
+  outcome = run_aired(
+    station,
+    [("a.log", log)],
+    "--return plays --from 2027-01-07T20:00:00Z --shortest 30s",
+  )
+  expect outcome == CommandResult {
+    stdout: """
+      start,artist,title,seconds,player
+      2027-01-07T20:00:00+00:00,C,Three,180,auto
+      2027-01-07T20:01:00+00:00,D,Four,120,tape
+
+      """,
+    stderr: "Check the logs: fader cd-f not logged yet, cutting off player cd\n",
+  }
+}
+
 test "on any station, a return's notices match the plain model" (seed: Int, tick: Tick) {
   var rng = random.new(seed)
   var drawn = evenings.random_evening(edit rng, tick, 0)

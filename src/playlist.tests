@@ -49,6 +49,52 @@ test "it combines the logs into a playlist" {
   }
 }
 
+test "a track is followed through studios that feed each other" {
+  station = """
+    player cd -> cd-f
+    mic host -> desk-b
+    fader cd-f -> desk-a
+    mixer desk-a -> on-air, a-in-b
+    fader a-in-b -> desk-b
+    mixer desk-b -> on-air, b-in-a
+    fader b-in-a -> desk-a
+    switch on-air -> stream
+    """
+  log = """
+    2027-01-07T20:00:00Z on-air select desk-b
+    2027-01-07T20:00:00Z cd-f level 80
+    2027-01-07T20:00:00Z a-in-b level 80
+    2027-01-07T20:00:00Z b-in-a level 80
+    2027-01-07T20:00:00Z cd play A - One
+    2027-01-07T20:02:50Z host on
+    2027-01-07T20:03:00Z cd play B - Two
+    2027-01-07T20:03:10Z host off
+    2027-01-07T20:04:00Z a-in-b level 0
+    2027-01-07T20:04:20Z on-air select desk-a
+    2027-01-07T20:06:00Z cd stop
+    """
+  expect run_aired(station, [("a.log", log)]) == CommandResult {
+    stdout: """
+      As aired from 2027-01-07 20:00:00 to 2027-01-07 20:06:00 (UTC+00:00)
+
+      START                END       LENGTH  WHAT       DETAILS
+      2027-01-07 20:00:00  20:03:00    3:00  music      A - One [cd]
+      2027-01-07 20:02:50  20:03:10    0:20  talk-over  host over A - One [cd], B - Two [cd]
+      2027-01-07 20:03:00  20:04:00    1:00  music      B - Two [cd]
+      2027-01-07 20:04:00  20:04:20    0:20  silence    switch on-air set to desk-b and fader a-in-b closed, cutting off B - Two [cd]
+      2027-01-07 20:04:20  20:06:00    1:40  music      B - Two [cd]
+
+      Music (3 plays)            5:40
+        with tracks overlapping  0:00
+        with talk over it        0:20
+      Talk without music         0:00
+      Total airtime              5:40
+      Silence                    0:20
+
+      """,
+  }
+}
+
 test "times may be before 1970 or far in the future" {
   log = "9999-12-31T23:59:59Z cd stop\n1969-12-31T23:59:59.5Z cd play A"
   expect run_aired("player cd -> stream", [("a.log", log)]).stdout

@@ -38,6 +38,45 @@ test "a closed fader isn't a silence while something else is on air" {
   expect silences_in(["0 guest on", "1 cd play A", "9 guest off"]).is_empty()
 }
 
+test "a cut-off track isn't named until the mic goes off" {
+  station = """
+    player cd -> f
+    mic host -> stream
+    fader f -> stream
+    """
+  log = """
+    2027-01-07T20:00:00Z f level 0
+    2027-01-07T20:00:00Z host on
+    2027-01-07T20:00:30Z cd play A - One
+    2027-01-07T20:02:00Z host off
+    2027-01-07T20:02:10Z f level 80
+    2027-01-07T20:03:00Z host on
+    2027-01-07T20:03:30Z f level 70
+    """
+  expect run_aired(station, [("a.log", log)]) == CommandResult {
+    stdout: """
+      As aired from 2027-01-07 20:00:00 to 2027-01-07 20:03:30 (UTC+00:00)
+
+      START                END       LENGTH  WHAT       DETAILS
+      2027-01-07 20:00:00  20:02:00    2:00  talk       host
+      2027-01-07 20:02:00  20:02:10    0:10  silence    fader f closed, cutting off A - One [cd]
+      2027-01-07 20:02:10  20:03:30    1:20  music      A - One [cd]
+      2027-01-07 20:03:00  20:03:30    0:30  talk-over  host over A - One [cd]
+
+      Music (1 play)             1:20
+        with tracks overlapping  0:00
+        with talk over it        0:30
+      Talk without music         2:00
+      Total airtime              3:20
+      Silence                    0:10
+
+      Still on air when the logs end: A - One [cd]
+      Still on air when the logs end: host
+
+      """,
+  }
+}
+
 test "a silence names every source that was cut off" {
   expect silences_in(["0 host on", "0 host-fader level 0", "3 robot play B", "9 host off"]) == [
     "0:03 no track playing; fader host-fader closed, cutting off mic host",

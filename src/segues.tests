@@ -437,6 +437,42 @@ test "a segue's note has the causes of all its rows, in order and once each" {
   }
 }
 
+test "a control that's set another way is another cause" {
+  station = """
+    player a -> stream
+    player b -> f
+    fader f -> stream
+    """
+  log = """
+    2027-01-07T20:00:00Z a play A - One
+    2027-01-07T20:03:00Z a stop
+    2027-01-07T20:03:00.000250Z b play B - Two
+    2027-01-07T20:04:00Z b play B - Two
+    2027-01-07T21:10:00Z f level 0
+    2027-01-07T21:33:00Z f level 80
+    2027-01-07T21:36:00Z b stop
+    """
+  expect run_aired(station, [("a.log", log)], "--segue 2h") == CommandResult {
+    stdout: """
+      As aired from 2027-01-07 20:00:00.000000 to 2027-01-07 21:36:00.000000 (UTC+00:00)
+
+      START                       END                   LENGTH  WHAT   DETAILS
+      2027-01-07 20:00:00.000000  20:03:00.000000  3:00.000000  music  A - One [a], then a gap of 1:30:00.000000 (fader f not logged yet, cutting off B - Two [b]; fader f closed, cutting off B - Two [b])
+      2027-01-07 21:33:00.000000  21:36:00.000000  3:00.000000  music  B - Two [b]
+
+      Music (2 plays)               6:00.000000
+        with tracks overlapping     0:00.000000
+        with talk over it           0:00.000000
+      Talk without music            0:00.000000
+      Total airtime                 6:00.000000
+      Silence                    1:30:00.000000
+
+      Check for missing events: 1:06:00.000000 of silence from 2027-01-07 20:04:00.000000
+
+      """,
+  }
+}
+
 test "a cause is a repeat if its title is started again, or its controls come in another order" {
   log = """
     2027-01-07T20:00:00Z fa level 80

@@ -89,6 +89,33 @@ test "--return songs adds up each song's plays, whatever the player" {
   }
 }
 
+test "a title with an en dash or an empty artist tag is a song with no artist" {
+  station = """
+    player cd -> f
+    fader f -> stream
+    """
+  log = """
+    2027-01-07T20:00:00Z f level 80
+    2027-01-07T20:00:00Z cd play Can - Spoon
+    2027-01-07T20:01:00Z f level 0
+    2027-01-07T20:01:08Z f level 0.5
+    2027-01-07T20:03:00Z cd play Can – Spoon
+    2027-01-07T20:06:00Z cd play  - Spoon
+    2027-01-07T20:07:00Z cd pause
+    2027-01-07T20:07:11Z cd resume
+    2027-01-07T20:09:00Z cd stop
+    """
+  expect run_aired(station, [("a.log", log)], "--return songs --dip 10s") == CommandResult {
+    stdout: """
+      artist,title,plays,seconds
+      ,- Spoon,2,169
+      ,Can – Spoon,1,180
+      Can,Spoon,1,172
+
+      """,
+  }
+}
+
 test "a song's seconds are exact, however many there are" {
   players = List.filled_by(40, at => "p{at}")
   station = players.map(name => "player {name} -> stream\n").join("")

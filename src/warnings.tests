@@ -57,6 +57,47 @@ test "each log with no events gets a warning, before the others" {
     == refusal(1, "the logs have no events")
 }
 
+test "an empty log that's given twice gets two warnings, among logs in any order" {
+  station = "player p -> stream\n"
+  empty_log = "# Rotated\n"
+  fri_log = """
+    2027-01-08T00:00:00-03:30 p play B - Two
+    2027-01-08T00:03:00-03:30 p play C - Slip
+    2027-01-08T00:03:00-03:30 p stop
+    """
+  thu_log = """
+    2027-01-07T23:57:00-03:30 p play A - One
+    2027-01-08T03:30:00Z p stop
+    """
+  log_files: [(Str, Str)] = [
+    ("empty.log", empty_log),
+    ("fri.log", fri_log),
+    ("empty.log", empty_log),
+    ("thu.log", thu_log),
+  ]
+  expect run_aired(station, log_files) == CommandResult {
+    stdout: """
+      As aired from 2027-01-07 23:57:00 to 2027-01-08 00:03:00 (UTC-03:30)
+
+      START                END       LENGTH  WHAT   DETAILS
+      2027-01-07 23:57:00  00:00:00    3:00  music  A - One [p]
+      2027-01-08 00:00:00  00:03:00    3:00  music  B - Two [p]
+
+      Music (2 plays)            6:00
+        with tracks overlapping  0:00
+        with talk over it        0:00
+      Talk without music         0:00
+      Total airtime              6:00
+      Silence                    0:00
+
+      Check empty.log: it has no events
+      Check empty.log: it has no events
+      Check fri.log, line 2: C - Slip [p] was started and stopped at the same time
+
+      """,
+  }
+}
+
 test "a return warns of an empty log too, whose name can't control the terminal" {
   log = "2027-01-07T20:00:00Z cd play A - One\n2027-01-07T20:03:00Z cd stop"
   log_files: [(Str, Str)] = [("a.log", log), ("./a\u{1b}c", "\u{feff}\r\n")]
