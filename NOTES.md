@@ -14,8 +14,9 @@ None.
    the note names every playing track and every mic that one move would put on air, with the closed
    faders or switches that block each. An open one is never blamed.
 6. The order of the wiring's lines and arrows never changes where a silence's rows begin and end.
-7. `--segue` only turns the rows of segues into notes. It never joins two plays, and changes no other
-   row's START, END or LENGTH, nor the heading, the totals, the "Still on air" lines or the warnings.
+7. `--segue` only turns the rows of segues into notes. It never joins two plays, and changes no
+   other row's START, END or LENGTH, nor the heading, the totals, the "Still on air" lines or the
+   warnings.
 8. A line that can't be understood stops the report. It is never skipped.
 9. No track is started and stopped at the same time without a warning.
 10. A return names every unlogged control that's to blame for keeping the period's music off air.
@@ -36,16 +37,14 @@ These are the ones that neither SPEC.md nor README.md gives.
 - Times are read to the microsecond. A leap second (`23:59:60`) takes no time: its events all happen
   as the next second begins. So a track that's started and stopped within one gets a warning.
 - `--from` and `--to` may have a space in place of the `T`.
-- If an option is given twice, the last counts, except that every `--not-music` does. Naming a player
-  twice is the same as naming it once.
+- If an option is given twice, the last counts, except that every `--not-music` does. Naming a
+  player twice is the same as naming it once.
 
 ### The playlist
 - Every `play` event is a new play, even of the same title.
 - A gap is a dip whatever caused it: a fader, a switch or a pause.
-- A mic that is on air counts as talk, since logs can't show whether anyone spoke.
 - A talk-over lasts through a change of track, and ends when the mics change or the music stops.
 - Starting a cut-off title again gives its silence another row, though both rows read the same.
-- What is on air at the last event counts up to that event, and is named below the totals.
 - A report keeps the one offset in its heading, which is the earliest event's, even after the clocks
   change. It shows fractions of a second only if it needs them.
 - A tab, another control character or a text direction override in a title or a log's name is
@@ -58,8 +57,8 @@ These are the ones that neither SPEC.md nor README.md gives.
   player, with the same controls set the same way in any order. So starting a title again adds none.
 
 ### Warnings
-- A `stop` that ends a track at the time of its `play` gets a warning whether the track is playing or
-  paused, and on air or not. A track that another `play` replaces gets none.
+- A `stop` that ends a track at the time of its `play` gets a warning whether the track is playing
+  or paused, and on air or not. A track that another `play` replaces gets none.
 - Warnings follow one blank line. Logs with no events go first, in the command line's order, and one
   that's given twice gets two. Then come false starts, and then long rows, in the order of the rows.
 

@@ -1,5 +1,5 @@
 #!/bin/sh
-# Runs the built program on the README's example, from files and from a pipe.
+# Runs the built program on the README's examples, from files and from a pipe.
 set -eu
 example=$(dirname "$0")/../example
 
@@ -16,6 +16,17 @@ diff - err <<'END'
 Check the period: the logs begin at 2027-01-07T20:00:00+00:00
 Check the period: the logs end at 2027-01-07T20:21:00+00:00
 END
+
+"$PROGRAM" "$example/station.txt" "$example"/*.log --return songs > out
+diff - out <<'END'
+artist,title,plays,seconds
+Björk,Hyperballad,1,319
+Fela Kuti,Zombie,1,730
+Nina Simone,Feeling Good,1,173
+END
+
+"$PROGRAM" "$example/station.txt" "$example/overnight/laptop.log" --segue 2s > out
+diff "$example/overnight/playlist.txt" out
 
 # It fails if it can't write the playlist or the return.
 if [ -c /dev/full ]; then
