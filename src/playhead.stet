@@ -82,6 +82,8 @@ pub fn Playhead.advance(edit self) -> ignorable Bool {
   is_change = next != @states[event.part]
   @states[event.part] = next
   if event.action is :play(_) { @next_track += 1 }
+
+  // One more event changes `state_after` just as `next_state` changes a state.
   prove every part in 0..@states.size {
     @states[part] == state_after(@events[..@done + 1], part)
   } by {

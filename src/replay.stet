@@ -107,7 +107,6 @@ pub fn run(station: Wiring, events: [Event]) -> Broadcast {
   claim (fails NoEvents) == events.is_empty()
   claim (fails NothingToResume) == any at in 0..events.size { resumes_nothing(events, at) }
 
-  proof neighbors_in_order(events)
   first = events.first() else fail NoEvents {}
   var head = Playhead(station, events)
   var tracks = List<Track>(), false_starts = List<TrackId>(), timeline = Timeline(first.time.at)
@@ -121,6 +120,8 @@ pub fn run(station: Wiring, events: [Event]) -> Broadcast {
       heard = sound.of(station, head.states)
       spec added = heard
       timeline.extend(span.end, heard)
+
+      // The timeline may carry on an earlier sound, whose blockers are in another order.
       prove every moment in span.start.micros()..span.end.micros() {
         is_sound_of(station, head.states, timeline.sound_at(moment))
       } by {

@@ -69,8 +69,6 @@ pub fn Timeline.extend(edit self, until: Moment, take heard: Sound) {
     }
   } by {
     stretches_are_in_order(old self)
-    found_in_its_stretch(old self, moment)
-    found_in_its_stretch(self, moment)
   }
 
   if edit @stretches.last() is some(last) and last.sound.is_same_as(heard) {

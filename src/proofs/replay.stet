@@ -1,11 +1,6 @@
 // Why `run`'s events are all in order, and why no false start is missed.
 part of replay
 
-proof fn neighbors_in_order(events: [Event]) {
-  require every at in 1..events.size { events[at - 1].time.at <= events[at].time.at }
-  claim is_in_time_order(events)
-}
-
 proof fn stop_is_false_start(events: [Event], play: Int, stop: Int) {
   require 0 <= play < stop < events.size
   require events[play].action is :play(_), events[stop].action is :set(:stopped)
